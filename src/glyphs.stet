@@ -1,0 +1,145 @@
+// Text as a reader sees it: letters, marks and spaces, grouped into words and rows. The page and
+// the poem are both read by this module, so they agree on what a letter and a word are.
+import unicode
+
+// A digit counts as a letter. A mark is anything else that takes ink, such as a comma.
+pub type Kind = letter | mark | space | line_break
+
+// One character as a person would count them. Two glyphs match if they have the same `key`, and
+// `width` is in terminal columns.
+pub data Glyph { text: Text, key: Text, kind: Kind, width: Size }
+
+// The indexes from `start` up to, but not including, `end`.
+pub data Span { start: Size, end: Size }
+
+pub fn Span.size(self) -> Int { @end - @start }
+
+pub fn Span.has(self, index: Int) -> Bool { @start <= index < @end }
+
+pub fn Glyph.has_ink(self) -> Bool { @kind is :letter | :mark }
+
+const tab_width = 8
+
+// Tabs become spaces and printers' ligatures are spelled out. Control characters and anything else
+// that can't be seen are left out.
+pub fn split(text: Str) -> List<Glyph> {
+  var glyphs = List<Glyph>(), column = 0
+  for cluster in unicode.graphemes(printable(text)) {
+    (shown, count) = if cluster == "\t" {
+      (" ", tab_width - column % tab_width)
+    } else {
+      (cluster, 1)
+    }
+
+    glyph = glyph_of(shown) else continue
+    column = if glyph.kind is :line_break { 0 } else { column + glyph.width * count }
+    glyphs.grow_by(count, glyph)
+  }
+
+  glyphs
+}
+
+fn printable(text: Str) -> Text {
+  var kept = ""
+  for char in text.replace("\r\n", "\n").chars {
+    match char {
+      '\n' | '\r' | '\u{b}' | '\u{c}' | '\u{85}' | '\u{2028}' | '\u{2029}' => kept.push('\n')
+      '\t' => kept.push('\t')
+      '\u{fb00}'..='\u{fb06}' => kept.add(unicode.nfkc("{char}"))
+      '\u{ad}' => {}  // A soft hyphen would otherwise split its word.
+      else => if not char.is_unsafe_to_print() { kept.push_char(char) }
+    }
+  }
+
+  kept
+}
+
+fn glyph_of(cluster: Str) -> Glyph? {
+  if cluster == "\n" {
+    return Glyph { text: "\n", key: "\n", kind: :line_break, width: 0 }
+  }
+
+  width = unicode.display_width(cluster)
+  if width <= 0 { return none }
+  Glyph { text: cluster, key: key_of(cluster), kind: kind_of(cluster), width }
+}
+
+fn kind_of(cluster: Str) -> Kind {
+  if unicode.trim(cluster).is_empty() { return :space }
+  if is_apostrophe(cluster) { return :mark }
+  is_letter = cluster.char_list().any(char => unicode.is_letter(char) or unicode.is_digit(char))
+  if is_letter { :letter } else { :mark }
+}
+
+fn is_apostrophe(cluster: Str) -> Bool { cluster is "'" | "’" | "ʼ" }
+
+// Accents are ignored only on a to z. In other scripts a mark often makes a different letter.
+fn key_of(cluster: Str) -> Text {
+  if is_apostrophe(cluster) { return "'" }
+  folded = unicode.nfd(unicode.fold_simple(cluster))
+  if folded.get(0) is some(base) and base.is_letter() {
+    folded.first_bytes(1).lower_ascii()
+  } else {
+    folded
+  }
+}
+
+pub fn join(glyphs: [Glyph]) -> Text { glyphs.map(glyph => glyph.text).join("") }
+
+pub fn width(glyphs: [Glyph]) -> Int { glyphs.sum(glyph => glyph.width) }
+
+// A run of letters, which may have apostrophes between them. `letters` counts only letters, from
+// the start of the text.
+pub data Word { glyphs: Span, letters: Span }
+
+pub fn words(glyphs: [Glyph]) -> List<Word> {
+  var found = List<Word>(), letter = 0
+  for index, glyph in glyphs {
+    if glyph.kind is not :letter { continue }
+    if not continues_word(glyphs[..index]) {
+      found.push(Word {
+        glyphs: Span { start: index, end: index },
+        letters: Span { start: letter, end: letter },
+      })
+    }
+
+    letter += 1
+    edit word = found[found.size - 1]
+    word.glyphs.end = index + 1
+    word.letters.end = letter
+  }
+
+  found
+}
+
+// Whether a letter that followed these glyphs would belong to a word that they've begun.
+fn continues_word(before: [Glyph]) -> Bool {
+  match before {
+    [.., last] if last.kind is :letter => true
+    [.., letter, last] => letter.kind is :letter and is_apostrophe(last.text)
+    else => false
+  }
+}
+
+// Breaks the glyphs into rows, at each line break and wherever ink would pass `max_width`. A row
+// keeps the spaces and the line break that end it, so every glyph is in exactly one row.
+pub fn rows(glyphs: [Glyph], max_width: Int) -> List<Span> {
+  var found = List<Span>(), start = 0, after_space = 0, column = 0
+  for index, glyph in glyphs {
+    while glyph.has_ink() and column + glyph.width > max_width and start < index {
+      end = if after_space > start { after_space } else { index }
+      found.push(Span { start, end })
+      (start, column) = (end, width(glyphs[end..index]))
+    }
+
+    column += glyph.width
+    if glyph.kind is :space { after_space = index + 1 }
+    if glyph.kind is :line_break {
+      found.push(Span { start, end: index + 1 })
+      (start, column) = (index + 1, 0)
+    }
+  }
+
+  found.push(Span { start, end: glyphs.size })
+  found
+}
