@@ -1,0 +1,135 @@
+// What it means to find letters on a page, and a simple search that never misses.
+
+// A letter of the poem, by its code on the page. A pinned letter may go only at that place.
+pub data Wanted { letter: Int, pin: Size? = none }
+
+// The letter at `index` may go at `place`: the page has it there, its own pin agrees, and it comes
+// before every later pin.
+pub spec fn may_go(page: [Int], poem: [Wanted], index: Int, place: Int) -> Bool {
+  0 <= index < poem.size
+    and 0 <= place < page.size
+    and page[place] == poem[index].letter
+    and (if poem[index].pin is some(pin) { place == pin })
+    and every later in index + 1..poem.size {
+      if poem[later].pin is some(pin) { place < pin }
+    }
+}
+
+// `places` finds the first `places.size` letters of the poem, in reading order and around its pins.
+pub spec fn is_placement(page: [Int], poem: [Wanted], places: [Size]) -> Bool {
+  places.size <= poem.size
+    and (every index in 0..places.size { may_go(page, poem, index, places[index]) })
+    and every index in 1..places.size { places[index - 1] < places[index] }
+}
+
+// No placement gets further. So `places` covers the whole poem if anything does, and otherwise the
+// letter at `places.size` is the first that can't be placed.
+pub spec fn is_longest_placement(page: [Int], poem: [Wanted], places: [Size]) -> Bool {
+  is_placement(page, poem, places) and every other: List<Size> {
+    if is_placement(page, poem, other) { other.size <= places.size }
+  }
+}
+
+// Puts each letter at the first place that it may go, and stops at one that has none.
+pub fn earliest(page: [Int], poem: [Wanted]) -> List<Size> {
+  claim is_longest_placement(page, poem, result)
+  claim never panics
+  claim terminates
+
+  limits = ceilings(page, poem)
+  var places = List<Size>(), from = 0
+  for index, wanted in poem {
+    invariant places.size == index and is_placement(page, poem, places)
+    invariant from == if index == 0 { 0 } else { places[index - 1] + 1 }
+    invariant every other: List<Size> {
+      if is_placement(page, poem, other) and other.size > index { from <= other[index] }
+    }
+
+    place = first_match(page, wanted, from, limits[index]) else return places
+    places.push(place)
+    from = place + 1
+  }
+
+  places
+}
+
+// For each letter, the place that it has to come before: a later pin, or the end of the page.
+pub fn ceilings(page: [Int], poem: [Wanted]) -> List<Size> {
+  claim result.size == poem.size
+  claim every index in 0..poem.size { is_ceiling(page, poem, index, result[index]) }
+
+  var limits: List<Size> = List.filled(poem.size, page.size), limit = page.size
+  for index in reverse 0..poem.size {
+    invariant limits.size == poem.size and is_ceiling(page, poem, index - 1, limit)
+    invariant every done in index..poem.size { is_ceiling(page, poem, done, limits[done]) }
+
+    limits[index] = limit
+    if poem[index].pin is some(pin) { limit = min(limit, pin) }
+  }
+
+  limits
+}
+
+pub spec fn is_ceiling(page: [Int], poem: [Wanted], index: Int, limit: Int) -> Bool {
+  index >= -1
+    and limit <= page.size
+    and (every later in index + 1..poem.size {
+      if poem[later].pin is some(pin) { limit <= pin }
+    })
+    and (limit == page.size
+      or any later in index + 1..poem.size { poem[later].pin is some(pin) and pin == limit })
+}
+
+pub fn Wanted.matches(self, page: [Int], place: Size) -> Bool {
+  place < page.size and page[place] == @letter and (@pin else place) == place
+}
+
+pub fn first_match(page: [Int], wanted: Wanted, from: Size, limit: Size) -> Size? {
+  claim if result is some(place) { from <= place < limit and wanted.matches(page, place) }
+  claim every place in from..(result else limit) { not wanted.matches(page, place) }
+
+  for place in from..limit {
+    if wanted.matches(page, place) { return place }
+  }
+
+  none
+}
+
+// Returns the proposal if it's a placement that gets as far as any, and otherwise the earliest one.
+// So a cleverer search can choose among placements, but can't lose a poem or invent a letter.
+pub fn settle(page: [Int], poem: [Wanted], take proposal: List<Size>) -> List<Size> {
+  claim is_longest_placement(page, poem, result)
+  claim if is_longest_placement(page, poem, old proposal) { result == old proposal }
+
+  sure = earliest(page, poem)
+  if proposal.size == sure.size and is_allowed(page, poem, proposal) { proposal } else { sure }
+}
+
+fn is_allowed(page: [Int], poem: [Wanted], places: [Size]) -> Bool {
+  require places.size <= poem.size
+
+  claim result == is_placement(page, poem, places)
+
+  limits = ceilings(page, poem)
+  for index, place in places {
+    invariant is_placement(page, poem, places[..index])
+
+    if place >= limits[index] or not poem[index].matches(page, place) { return false }
+    if index > 0 and place <= places[index - 1] { return false }
+  }
+
+  true
+}
+
+// The last place that each of the first `count` letters can have. They have to be placeable.
+pub fn latest(page: [Int], poem: [Wanted], count: Size) -> List<Size> {
+  limits = ceilings(page, poem)
+  var places = List<Size>(), place: Int = page.size
+  for index in reverse 0..count {
+    place = min(place, limits[index]) - 1
+    while not poem[index].matches(page, place) { place -= 1 }
+    places.push(place)
+  }
+
+  places.reversed()
+}
