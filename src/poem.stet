@@ -1,0 +1,110 @@
+// The poem as it's typed, with its caret and its pins. A pin belongs to a letter, so it stays with
+// that letter whatever is typed around it.
+import ./glyphs { Glyph, Span, Word }
+
+// `pin` is the place on the page that a letter is held at.
+pub data Typed { glyph: Glyph, pin: Size? = none }
+
+pub type Poem { pub readonly typed: List<Typed> = [], pub readonly caret: Size = 0 }
+
+pub type Motion = left | right | word_left | word_right | line_start | line_end | up | down
+
+// A deletion takes what's between the caret and where the motion would put it.
+pub type Edit = insert(Text) | delete(Motion)
+
+pub fn Poem.new() -> Poem { Poem {} }
+
+pub fn Poem.glyphs(self) -> List<Glyph> { @typed.map(typed => typed.glyph) }
+
+pub fn Poem.text(self) -> Text { glyphs.join(@glyphs()) }
+
+pub fn Poem.text_of(self, span: Span) -> Text {
+  @typed[span.start..span.end].map(typed => typed.glyph.text).join("")
+}
+
+pub fn Poem.words(self) -> List<Word> { glyphs.words(@glyphs()) }
+
+pub fn Poem.letters(self) -> List<Typed> { @typed.filter(typed => typed.glyph.kind is :letter) }
+
+pub fn Poem.letters_before_caret(self) -> Size {
+  @typed[..@caret].count(typed => typed.glyph.kind is :letter)
+}
+
+// The word that the caret is in or touches, or else the one before it.
+pub fn Poem.word_at_caret(self) -> Word? {
+  @words().last_where(word => word.glyphs.start <= @caret)
+}
+
+pub fn Poem.move_caret(edit self, motion: Motion) { @caret = @destination(motion) }
+
+pub fn Poem.apply(edit self, change: Edit) {
+  match change {
+    :insert(text) => @insert(text)
+    :delete(motion) => {
+      other_end = @destination(motion)
+      @typed.remove_range(min(@caret, other_end), max(@caret, other_end))
+      @caret = min(@caret, other_end)
+    }
+  }
+}
+
+// An accent can arrive as a key of its own, so the glyph before the caret is read again with the
+// new text. It keeps its pin if it's still the same letter.
+fn Poem.insert(edit self, text: Str) {
+  start = max(@caret - 1, 0)
+  var added =
+    glyphs.split(@text_of(Span { start, end: @caret }) + text).map(glyph => Typed { glyph })
+  if @caret > 0 and not added.is_empty() and added[0].glyph.key == @typed[start].glyph.key {
+    added[0].pin = @typed[start].pin
+  }
+
+  @typed = @typed[..start] + added + @typed[@caret..]
+  @caret = start + added.size
+}
+
+// `places` has one for each of the word's letters.
+pub fn Poem.pin(edit self, word: Word, places: [Size]) {
+  require places.size == word.letters.size()
+
+  var letter = 0
+  for edit typed in @typed[word.glyphs.start..word.glyphs.end] {
+    if typed.glyph.kind is not :letter { continue }
+    typed.pin = places[letter]
+    letter += 1
+  }
+}
+
+pub fn Poem.unpin(edit self, word: Word) {
+  for edit typed in @typed[word.glyphs.start..word.glyphs.end] { typed.pin = none }
+}
+
+pub fn Poem.has_pin(self, word: Word) -> Bool {
+  @typed[word.glyphs.start..word.glyphs.end].any(typed => typed.pin is not none)
+}
+
+fn Poem.destination(self, motion: Motion) -> Size {
+  (start, end) = (@line_start(@caret), @line_end(@caret))
+  column = @caret - start
+  match motion {
+    :left => max(@caret - 1, 0)
+    :right => min(@caret + 1, @typed.size)
+    :word_left => @words().map(word => word.glyphs.start).last_where(at => at < @caret) else 0
+    :word_right =>
+      @words().map(word => word.glyphs.end).first_where(at => at > @caret) else @typed.size
+    :line_start => start
+    :line_end => end
+    :up => if start == 0 { start } else { min(@line_start(start - 1) + column, start - 1) }
+    :down => if end == @typed.size { end } else { min(end + 1 + column, @line_end(end + 1)) }
+  }
+}
+
+fn Poem.line_start(self, at: Size) -> Size {
+  line_break = @typed[..at].find_last_where(typed => typed.glyph.kind is :line_break) else return 0
+  line_break + 1
+}
+
+fn Poem.line_end(self, at: Size) -> Size {
+  distance =
+    @typed[at..].find_where(typed => typed.glyph.kind is :line_break) else return @typed.size
+  at + distance
+}

@@ -1,0 +1,66 @@
+// In these tests, | is the caret.
+fn poem_of(marked: Str) -> Poem {
+  (before, after) = marked.cut('|')
+  var poem = Poem.new()
+  poem.apply(:insert(before + (after else "")))
+  poem.caret = glyphs.split(before).size
+  poem
+}
+
+fn Poem.marked(self) -> Text {
+  glyphs.join(@glyphs()[..@caret]) + "|" + glyphs.join(@glyphs()[@caret..])
+}
+
+fn moved(marked: Str, motion: Motion) -> Text {
+  var poem = poem_of(marked)
+  poem.move_caret(motion)
+  poem.marked()
+}
+
+fn edited(marked: Str, change: Edit) -> Text {
+  var poem = poem_of(marked)
+  poem.apply(change)
+  poem.marked()
+}
+
+test "the caret moves by letters, words and lines" {
+  expect moved("a|b", :left) == "|ab" and moved("a|b", :right) == "ab|"
+  expect moved("the sea, |air", :word_left) == "the |sea, air"
+  expect moved("the| sea, air", :word_right) == "the sea|, air"
+  expect moved("a\nb|c\nd", :line_start) == "a\n|bc\nd"
+  expect moved("a\nb|c\nd", :line_end) == "a\nbc|\nd"
+  expect moved("abc\nd|e", :up) == "a|bc\nde"
+  expect moved("abc|\nd\ne", :down) == "abc\nd|\ne"
+  expect moved("|", each(Motion.all)) == "|"
+}
+
+test "text is inserted and deleted at the caret" {
+  expect edited("a|d", :insert("b\r\nc")) == "ab\nc|d"
+  expect edited("ab|c", :delete(:left)) == "a|c" and edited("a|bc", :delete(:right)) == "a|c"
+  expect edited("the sea |air", :delete(:word_left)) == "the |air"
+}
+
+test "an accent that's typed by itself joins its letter" {
+  var poem = poem_of("cafe")
+  poem.apply(:insert("\u{301}"))
+  expect poem.text() == "cafe\u{301}" and poem.typed.size == 4
+}
+
+test "a pin stays with its letters while a word is typed right in front of them" {
+  var poem = poem_of("|o'er")
+  poem.pin(poem.words()[0], [7, 8, 9])
+  for key in ["a", " "] { poem.apply(:insert(key)) }
+  poem.move_caret(:line_end)
+  poem.apply(:insert(","))
+  expect poem.text() == "a o'er,"
+  expect poem.letters().map(typed => typed.pin) == [none, 7, 8, 9]
+}
+
+test "any edits leave the caret inside the poem" (steps: List<(Edit, Motion)>) {
+  var poem = Poem.new()
+  for (change, motion) in steps {
+    poem.apply(change)
+    poem.move_caret(motion)
+    expect poem.caret <= poem.typed.size
+  }
+}
