@@ -1,0 +1,96 @@
+// A poem together with where it's found on its page.
+import ./choosing
+import ./glyphs { Word }
+import ./page { Page }
+import ./placing { Wanted, is_longest_placement }
+import ./poem { Edit, Motion, Poem, Typed }
+
+// `places` has one for each of the poem's letters, up to the first that can't be placed.
+pub type Erasure {
+  pub readonly source: Frozen<Page>,
+  pub readonly poem: Poem,
+  pub readonly places: List<Size>,
+}
+  // After any edit, as much of the poem is found as can be, in order and around its pins.
+  claim is_longest_placement(@source.letters, wanted(@source.value, @poem.typed), @places)
+
+fn wanted(source: Page, typed: [Typed]) -> List<Wanted> {
+  typed
+    .filter(one => one.glyph.kind is :letter)
+    .map(one => Wanted { letter: source.code(one.glyph), pin: one.pin })
+}
+
+pub fn Erasure.new(take source: Frozen<Page>, take written: Poem = Poem.new()) -> Erasure {
+  words = written.words().map(word => word.letters)
+  places = choosing.find(source.value, wanted(source.value, written.typed), words)
+  Erasure { source, poem: written, places }
+}
+
+fn Erasure.revise(edit self, change: fn(edit Poem)) {
+  var revised = @poem
+  change(edit revised)
+  self = Erasure.new(@source, revised)
+}
+
+pub fn Erasure.apply(edit self, change: Edit) { @revise((edit written) => written.apply(change)) }
+
+pub fn Erasure.move_caret(edit self, motion: Motion) { @poem.move_caret(motion) }
+
+// The index in `poem.typed` of the first letter that can't be placed.
+pub fn Erasure.stuck_at(self) -> Size? {
+  var letter = 0
+  for index, typed in @poem.typed {
+    if typed.glyph.kind is not :letter { continue }
+    if letter == @places.size { return index }
+    letter += 1
+  }
+
+  none
+}
+
+// None unless all of the word is placed.
+pub fn Erasure.places_of(self, word: Word) -> List<Size>? {
+  if word.letters.end > @places.size { return none }
+  @places[word.letters.start..word.letters.end]
+}
+
+// For each glyph of the poem, the index of the page's glyph that's left showing for it. Past a
+// letter that can't be placed, only pinned letters show. A mark shows if the page happens to have
+// the same one straight after the same letter.
+pub fn Erasure.origins(self) -> List<Size?> {
+  var origins = List<Size?>(), letter = 0, previous: Size? = none
+  for typed in @poem.typed {
+    if typed.glyph.kind is :letter {
+      previous = (@places.get(letter) else typed.pin).map(place => @source.spots[place].glyph)
+      letter += 1
+    } else if typed.glyph.kind is :mark
+        and previous is some(before)
+        and @source.glyphs.get(before + 1)?.key == typed.glyph.key {
+      previous = before + 1
+    } else {
+      previous = none
+    }
+
+    origins.push(previous)
+  }
+
+  origins
+}
+
+pub table Refusal | message: Str {
+  no_word         | "Put the caret on a word first."
+  not_placed      | "That word has no place on the page yet."
+}
+
+// Pins the word at the caret where it is, or frees it. Returns whether it's now pinned.
+pub fn Erasure.toggle_pin(edit self) -> Bool {
+  word = @poem.word_at_caret() else fail Refusal.no_word
+  if @poem.has_pin(word) {
+    @revise((edit written) => written.unpin(word))
+    return false
+  }
+
+  places = @places_of(word) else fail Refusal.not_placed
+  @revise((edit written) => written.pin(word, places))
+  true
+}

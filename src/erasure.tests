@@ -1,0 +1,40 @@
+import ./blackout
+import ./examples { erasure_of }
+
+test "the first letter that can't be placed is marked, until it's deleted" {
+  var work = erasure_of("the sea", "the, seat")
+  expect work.stuck_at() == 8
+  work.apply(:delete(:left))
+  expect work.stuck_at() is none
+}
+
+test "a pinned word doesn't shift to make room, until it's freed" {
+  var work = erasure_of("season of light and sea", "sea")
+  expect work.toggle_pin()
+  work.apply(:insert(" light"))
+  expect work.stuck_at() == 4 and blackout.text(work) == "██████ ██ █████ ███ sea"
+
+  work.move_caret(:line_start)
+  expect not work.toggle_pin()
+  expect work.stuck_at() is none and blackout.text(work) == "sea███ ██ light ███ ███"
+}
+
+test "a word with no room before a pin gets the mark, and the pinned word still shows" {
+  var work = erasure_of("a cold dog cat", "|dog")
+  _ = work.toggle_pin()
+  work.apply(:insert("cat "))
+  expect work.stuck_at() == 1 and blackout.text(work) == "█ c███ dog ███"
+}
+
+test "an ending can be added to a pinned word" {
+  var work = erasure_of("dog is dogs", "dog")
+  _ = work.toggle_pin()
+  work.apply(:insert("s"))
+  expect blackout.text(work) == "dog █s ████"
+}
+
+test "only a word that's been placed can be pinned" {
+  var empty = erasure_of("sea", ""), stuck = erasure_of("sea", "seat")
+  expect empty.toggle_pin() fails :no_word
+  expect stuck.toggle_pin() fails :not_placed
+}
