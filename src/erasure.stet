@@ -48,6 +48,11 @@ pub fn Erasure.stuck_at(self) -> Size? {
   none
 }
 
+// The place of the last letter before the caret that has one.
+pub fn Erasure.place_before_caret(self) -> Size? {
+  @places.first_items(@poem.letters_before_caret()).last()
+}
+
 // None unless all of the word is placed.
 pub fn Erasure.places_of(self, word: Word) -> List<Size>? {
   if word.letters.end > @places.size { return none }

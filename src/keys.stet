@@ -1,0 +1,44 @@
+// What each key does. Plain keys all type, so commands are on Ctrl.
+import extra/tui { Event, Key, Mods }
+import ./app { Action }
+
+pub type Command = act(Action) | scroll(columns: Int, rows: Int) | quit
+
+pub const reminder = "^P pin  ^O view  ^Q quit"
+
+const scroll_step = 8
+
+pub fn command_for(event: Event) -> Command? {
+  match event {
+    :paste(text) => Command.act(:write(:insert(text)))
+    :key(:char(char), :plain) => Command.act(:write(:insert("{char}")))
+    :key(key, mods) => binding(key, mods)
+    else => none
+  }
+}
+
+table binding(key: Key, mods: Mods) -> Command? {
+  :enter     | _             => :act(:write(:insert("\n")))
+  :char('j') | :ctrl         => :act(:write(:insert("\n")))
+  :backspace | :alt          => :act(:write(:delete(:word_left)))
+  :char('w') | :ctrl         => :act(:write(:delete(:word_left)))
+  :backspace | _             => :act(:write(:delete(:left)))
+  :char('h') | :ctrl         => :act(:write(:delete(:left)))
+  :delete    | _             => :act(:write(:delete(:right)))
+  :left      | :plain        => :act(:move_caret(:left))
+  :right     | :plain        => :act(:move_caret(:right))
+  :up        | :plain        => :act(:move_caret(:up))
+  :down      | :plain        => :act(:move_caret(:down))
+  :left      | :ctrl or :alt => :act(:move_caret(:word_left))
+  :right     | :ctrl or :alt => :act(:move_caret(:word_right))
+  :home      | _             => :act(:move_caret(:line_start))
+  :end       | _             => :act(:move_caret(:line_end))
+  :page_up   | _             => :scroll(0, -scroll_step)
+  :page_down | _             => :scroll(0, scroll_step)
+  :left      | :shift        => :scroll(-scroll_step, 0)
+  :right     | :shift        => :scroll(scroll_step, 0)
+  :char('p') | :ctrl         => :act(:toggle_pin)
+  :char('o') | :ctrl         => :act(:change_look)
+  :char('q') | :ctrl         => :quit
+  _          | _             => none
+}

@@ -1,0 +1,111 @@
+// Draws the page as ink on paper, and scrolls it to where the poem has got to.
+import extra/term_ui as ui
+import extra/tui { Frame, Style }
+import ./app { Look }
+import ./erasure { Erasure }
+import ./glyphs { Span }
+
+// Bold and underline keep these apart on a terminal with no colors.
+const paper = Style { color: :numbered(240), background: :numbered(230) }
+const marker = Style { ..paper, color: :numbered(234) }
+const found = Style { color: :numbered(16), background: :numbered(222), bold: true }
+const found_at_caret = Style { ..found, background: :numbered(214) }
+pub const pinned = Style { ..found, background: :numbered(153), underline: true }
+
+// This is a little lower than a full block, so that a line of paper shows between rows.
+const bar = "▇"
+pub const margin = 1
+
+// How much is kept in sight around the caret's letter.
+const rows_of_context = 4
+const columns_of_context = 12
+
+// The page's first row and column on the screen. Scrolling by hand stops it following the caret.
+pub data Viewport { top: Int = 0, left: Int = 0, follows_caret: Bool = true }
+
+pub fn Viewport.scroll(edit self, columns: Int, rows: Int) {
+  self = Viewport { top: @top + rows, left: @left + columns, follows_caret: false }
+}
+
+pub fn show(work: Erasure, look: Look, edit viewport: Viewport, width: ui.Length) {
+  ui.with_size(width: width, (columns, rows) => {
+    inner_rows = max(rows - 2, 1)
+    viewport.fit(work, max(columns - 2 - 2 * margin, 1), inner_rows)
+    total = work.source.rows.size
+    visible = Span { start: viewport.top, end: min(viewport.top + inner_rows, total) }
+    extent = if visible.size() < total {
+      " · lines {visible.start + 1}–{visible.end} of {total}"
+    } else {
+      ""
+    }
+
+    ui.panel(
+      "{look.title}{extent}",
+      () => ui.canvas((edit frame) => draw(edit frame, work, look, visible, viewport.left)),
+    )
+  })
+}
+
+// This runs in every pass, so a second call must change nothing.
+fn Viewport.fit(edit self, work: Erasure, columns: Int, rows: Int) {
+  if @follows_caret {
+    spot = work.place_before_caret().map(place => work.source.spots[place])
+    @top = scrolled_to(@top, spot?.row else 0, rows, rows_of_context)
+    @left = scrolled_to(@left, spot?.column else 0, columns, columns_of_context)
+  }
+
+  @top = @top.clamp(0, max(work.source.rows.size - rows, 0))
+  @left = @left.clamp(0, max(work.source.width - columns, 0))
+}
+
+fn scrolled_to(first: Int, target: Int, size: Int, wanted_context: Int) -> Int {
+  context = min(wanted_context, (size - 1) / 2)
+  first.clamp(target + context + 1 - size, target - context)
+}
+
+fn draw(edit frame: Frame, work: Erasure, look: Look, visible: Span, left: Int) {
+  for row in 0..frame.rows { frame.put(0, row, " ".repeat(frame.columns), paper) }
+
+  (styles, covered) = (found_styles(work), covered_glyphs(work, look))
+  for row, span in work.source.rows[visible.start..visible.end] {
+    var column = margin - left
+    for index in span.start..span.end {
+      glyph = work.source.glyphs[index]
+      if styles.get(index) is some(style) {
+        frame.put(column, row, glyph.text, style)
+      } else if glyph.has_ink() and index < covered {
+        frame.put(column, row, bar.repeat(glyph.width), marker)
+      } else if glyph.has_ink() {
+        frame.put(column, row, glyph.text, paper)
+      }
+
+      column += glyph.width
+    }
+  }
+}
+
+// The style of each of the page's glyphs that the poem uses.
+fn found_styles(work: Erasure) -> Map<Size, Style> {
+  current = work.poem.word_at_caret()?.glyphs
+  var styles = Map<Size, Style>()
+  for index, origin in work.origins() {
+    styles[origin else continue] = if work.poem.typed[index].pin is not none {
+      pinned
+    } else if current is some(span) and span.has(index) {
+      found_at_caret
+    } else {
+      found
+    }
+  }
+
+  styles
+}
+
+// How many glyphs the marker has passed over, from the top of the page.
+fn covered_glyphs(work: Erasure, look: Look) -> Int {
+  match look {
+    :uncovered => 0
+    :blacked_out => work.source.glyphs.size
+    :working => work.place_before_caret().map(place => work.source.spots[place].glyph) else 0
+  }
+}
