@@ -78,7 +78,7 @@ fn draw_poem(edit frame: Frame, work: Erasure) {
         else => Style {}
       }
 
-      frame.put(column, row, all[index].text, style)
+      if all[index].has_ink() { frame.put(column, row, all[index].text, style) }
       column += all[index].width
     }
   }

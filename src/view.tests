@@ -45,6 +45,12 @@ test "a pinned word is marked on the page and in the poem" {
   expect screen_after(pin).contains("Put the caret on a word first.")
 }
 
+test "the poem is shown line by line, with the cursor at the caret" {
+  frame = frame_after(prose, "light\rat last")
+  expect frame.text().contains("││ light  ") and frame.text().contains("││ at last  ")
+  expect frame.cursor == (39, 2)
+}
+
 test "a pasted poem is found" {
   expect screen_after("\x1b[200~light\rat last\x1b[201~").contains("▇▇▇ ▇▇▇ ▇▇▇ at last.")
 }
