@@ -2,6 +2,7 @@
 import ./erasure { Erasure }
 import ./page { Page }
 import ./poem { Edit, Motion }
+import ./vocabulary
 
 // How much of the page is blacked out: up to the caret, all of it, or none.
 pub table Look | title: Str {
@@ -16,7 +17,7 @@ table next_look(look: Look) -> Look {
   :uncovered   => :working
 }
 
-pub type Action = write(Edit) | move_caret(Motion) | toggle_pin | change_look
+pub type Action = write(Edit) | move_caret(Motion) | complete | toggle_pin | change_look
 
 // `notice` is about the latest action, and is empty if there's nothing to say.
 pub type App {
@@ -32,9 +33,16 @@ pub fn App.act(edit self, action: Action) {
   match action {
     :write(change) => @work.apply(change)
     :move_caret(motion) => @work.move_caret(motion)
+    :complete => @complete()
     :toggle_pin => @toggle_pin()
     :change_look => @look = next_look(@look)
   }
+}
+
+fn App.complete(edit self) {
+  [first] =
+    vocabulary.completions(@work, 1) else return @notice.add("No word on the page finishes that.")
+  @work.apply(:insert(first.rest))
 }
 
 fn App.toggle_pin(edit self) {

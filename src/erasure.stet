@@ -1,6 +1,6 @@
 // A poem together with where it's found on its page.
 import ./choosing
-import ./glyphs { Word }
+import ./glyphs { Span, Word }
 import ./page { Page }
 import ./placing { Wanted, is_longest_placement }
 import ./poem { Edit, Motion, Poem, Typed }
@@ -57,6 +57,23 @@ pub fn Erasure.place_before_caret(self) -> Size? {
 pub fn Erasure.places_of(self, word: Word) -> List<Size>? {
   if word.letters.end > @places.size { return none }
   @places[word.letters.start..word.letters.end]
+}
+
+// The places that could be used instead of these letters of the poem, if the earlier ones stay
+// where they are and the later ones shift. None if an earlier one can't be placed.
+pub fn Erasure.room_for(self, letters: Span) -> Span? {
+  if letters.start > @places.size { return none }
+  all = wanted(@source.value, @poem.typed)
+  next_pin = all[letters.end..].filter_map(one => one.pin).min()
+  next_letter = placing.latest(@source.letters, all, @places.size).get(letters.end)
+  Span {
+    start: place_after(@places[..letters.start]),
+    end: next_letter else next_pin else @source.letters.size,
+  }
+}
+
+fn place_after(places: [Size]) -> Size {
+  if places.last() is some(last) { last + 1 } else { 0 }
 }
 
 // For each glyph of the poem, the index of the page's glyph that's left showing for it. Past a

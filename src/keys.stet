@@ -4,7 +4,7 @@ import ./app { Action }
 
 pub type Command = act(Action) | scroll(columns: Int, rows: Int) | quit
 
-pub const reminder = "^P pin  ^O view  ^Q quit"
+pub const reminder = "Tab finish  ^P pin  ^O view  ^Q quit"
 
 const scroll_step = 8
 
@@ -37,6 +37,7 @@ table binding(key: Key, mods: Mods) -> Command? {
   :page_down | _             => :scroll(0, scroll_step)
   :left      | :shift        => :scroll(-scroll_step, 0)
   :right     | :shift        => :scroll(scroll_step, 0)
+  :tab       | :plain        => :act(:complete)
   :char('p') | :ctrl         => :act(:toggle_pin)
   :char('o') | :ctrl         => :act(:change_look)
   :char('q') | :ctrl         => :quit

@@ -1,11 +1,12 @@
 // What the screen shows.
 import extra/term_ui as ui
-import extra/tui { Frame, Style }
+import extra/tui { Frame, Run, Style }
 import ./app { App }
 import ./erasure { Erasure }
 import ./glyphs
 import ./keys
 import ./page_view { Viewport }
+import ./vocabulary
 
 pub data State { app: App, viewport: Viewport = Viewport {} }
 
@@ -14,6 +15,7 @@ const min_side_width = 30
 const lower_height = 7
 
 const quiet = Style { dim: true }
+const suggestion = Style { color: :green, bold: true }
 const warning = Style { color: :red, bold: true }
 const stuck_letter = Style { ..warning, reverse: true }
 
@@ -55,6 +57,39 @@ fn desk(work: Erasure) {
   ui.panel("Poem", width: :fill, height: :fill, padding: (1, 0), () => {
     ui.canvas((edit frame) => draw_poem(edit frame, work))
   })
+
+  ui.panel(
+    "Words left: {vocabulary.remaining_count(work).with_commas()}",
+    width: :fill,
+    height: :fill,
+    padding: (1, 0),
+    () => { ui.canvas((edit frame) => draw_vocabulary(edit frame, work)) },
+  )
+}
+
+// Completions of the word being typed get the first row, with the one that Tab takes underlined.
+fn draw_vocabulary(edit frame: Frame, work: Erasure) {
+  words_per_row = frame.columns.ceil_div(2)
+  var completions = List<Run>()
+  for index, completion in vocabulary.completions(work, words_per_row) {
+    completions.push(Run {
+      text: completion.word,
+      style: Style { ..suggestion, underline: index == 0 },
+    })
+
+    completions.push(Run { text: " " })
+  }
+
+  var rows = if completions.is_empty() {
+    List<List<Run>>()
+  } else {
+    tui.wrap(completions, frame.columns)
+  }
+
+  rows.truncate(1)
+  words = vocabulary.remaining(work, words_per_row * frame.rows)
+  rows.append(tui.wrap([Run { text: words.join(" ") }], frame.columns))
+  for row, runs in rows { frame.put_row(0, row, runs) }
 }
 
 fn draw_poem(edit frame: Frame, work: Erasure) {

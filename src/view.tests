@@ -51,6 +51,14 @@ test "the poem is shown line by line, with the cursor at the caret" {
   expect frame.cursor == (39, 2)
 }
 
+test "the words that remain are listed, and Tab finishes the first that fits" {
+  expect screen_after("light ").contains("Words left: 5")
+  expect screen_after("light ").contains("││ and the sea at last ")
+  expect screen_after("the s").contains("││ season sea ")
+  expect screen_after("the s\t").contains("││ the season ")
+  expect screen_after("last\t").contains("No word on the page finishes that.")
+}
+
 test "a pasted poem is found" {
   expect screen_after("\x1b[200~light\rat last\x1b[201~").contains("▇▇▇ ▇▇▇ ▇▇▇ at last.")
 }

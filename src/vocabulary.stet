@@ -1,0 +1,64 @@
+// The page's words that remain after the caret, and still leave room for the rest of the poem.
+import unicode
+import ./erasure { Erasure }
+import ./glyphs { Glyph, Span, Word }
+import ./page { Page }
+
+// `rest` is what has to be typed to finish `word`.
+pub data Completion { word: Text, rest: Text }
+
+pub fn remaining_count(work: Erasure) -> Size {
+  words_in(work.source.value, room_at_caret(work) else return 0).size
+}
+
+// The first `max_count` different words that remain, in reading order.
+pub fn remaining(work: Erasure, max_count: Size) -> List<Text> {
+  room = room_at_caret(work) else return []
+  words_starting(work.source.value, room, [], max_count).map(word => glyphs.join(word))
+}
+
+// The first `max_count` different words that the one being typed could become.
+pub fn completions(work: Erasure, max_count: Size) -> List<Completion> {
+  typing = work.poem.word_at_caret() else return []
+  if typing.glyphs.end != work.poem.caret or work.poem.has_pin(typing) { return [] }
+
+  room = work.room_for(typing.letters) else return []
+  stem = work.poem.typed[typing.glyphs.start..typing.glyphs.end].map(typed => typed.glyph)
+  words_starting(work.source.value, room, stem, max_count).map(word => {
+    Completion { word: glyphs.join(word), rest: unicode.lower(glyphs.join(word[stem.size..])) }
+  })
+}
+
+fn room_at_caret(work: Erasure) -> Span? {
+  letter = work.poem.letters_before_caret()
+  work.room_for(Span { start: letter, end: letter })
+}
+
+fn words_in(source: Page, room: Span) -> [Word] {
+  rest = source.words[source.words.partition_point(word => word.letters.start < room.start)..]
+  rest[..rest.partition_point(word => word.letters.end <= room.end)]
+}
+
+fn words_starting(source: Page, room: Span, stem: [Glyph], max_count: Size) -> List<List<Glyph>> {
+  var found = List<List<Glyph>>(), seen = Set<Text>()
+  for word in words_in(source, room) {
+    if found.size == max_count { break }
+    spelling = source.glyphs[word.glyphs.start..word.glyphs.end]
+    if not extends(spelling, stem) { continue }
+
+    key = spelling.map(glyph => glyph.key).join("")
+    if not seen.has(key) { found.push(spelling) }
+    seen.add(key)
+  }
+
+  found
+}
+
+fn extends(word: [Glyph], stem: [Glyph]) -> Bool {
+  if word.size <= stem.size { return false }
+  for index, glyph in stem {
+    if word[index].key != glyph.key { return false }
+  }
+
+  true
+}
