@@ -1,4 +1,5 @@
 // What the writer can do, and what she's told about it. There are no ports here.
+import ./choosing { Direction }
 import ./erasure { Erasure }
 import ./page { Page }
 import ./poem { Edit, Motion }
@@ -17,7 +18,13 @@ table next_look(look: Look) -> Look {
   :uncovered   => :working
 }
 
-pub type Action = write(Edit) | move_caret(Motion) | complete | toggle_pin | change_look
+pub type Action =
+  | write(Edit)
+  | move_caret(Motion)
+  | complete
+  | toggle_pin
+  | move_word(Direction)
+  | change_look
 
 // `notice` is about the latest action, and is empty if there's nothing to say.
 pub type App {
@@ -35,6 +42,7 @@ pub fn App.act(edit self, action: Action) {
     :move_caret(motion) => @work.move_caret(motion)
     :complete => @complete()
     :toggle_pin => @toggle_pin()
+    :move_word(direction) => @move_word(direction)
     :change_look => @look = next_look(@look)
   }
 }
@@ -52,6 +60,11 @@ fn App.toggle_pin(edit self) {
   } else {
     "Freed. That word may shift again."
   }
+}
+
+fn App.move_word(edit self, direction: Direction) {
+  @work.move_word(direction) catch refusal { return @notice.add(refusal.message) }
+  @notice = "Moved and pinned."
 }
 
 // Says which letter can't be placed and why, if there is one.

@@ -85,9 +85,38 @@ fn best_lead_in(source: Page, paths: [Path], start: Size) -> (Size, Cost) {
   }
 }
 
+pub type Direction = earlier | later
+
+// The nearest good place in that direction for a word that's now at `current`. That's a whole word
+// if there is one, and otherwise a spelling that's at most twice as scattered as the best.
+pub fn alternative(
+  source: Page,
+  word: [Wanted],
+  starts: Span,
+  current: [Size],
+  direction: Direction,
+) -> List<Size>? {
+  var options = List<List<Size>>()
+  each_spelling(source, word, starts, places => {
+    is_that_way = match direction {
+      :earlier => places[places.size - 1] < current[current.size - 1]
+      :later => places[0] > current[0]
+    }
+
+    if is_that_way { options.push(places) }
+  })
+
+  if direction is :earlier { options.reverse() }
+  least = try options.map(places => scatter(source, places)).min()
+  nearest = options.find_where(places => is_whole(source, places))
+    else options.find_where(places => scatter(source, places) <= 2 * least)
+    else panic("the least scattered spelling is good enough")
+  in_fewer_pieces(source, word, options[nearest])
+}
+
 // Visits the tightest spelling of the word from each place in `starts` that has its first letter.
 // The word has to fit on the page from the last of those.
-pub fn each_spelling(source: Page, word: [Wanted], starts: Span, visit: fn([Size])) {
+fn each_spelling(source: Page, word: [Wanted], starts: Span, visit: fn([Size])) {
   var places: List<Size> = List.filled(word.size, 0), from = starts.start
   while placing.first_match(source.letters, word[0], from, starts.end) is some(start) {
     places[0] = start
@@ -108,13 +137,13 @@ pub fn each_spelling(source: Page, word: [Wanted], starts: Span, visit: fn([Size
 }
 
 // Whether these places, which rise, are exactly one word of the page.
-pub fn is_whole(source: Page, places: [Size]) -> Bool {
+fn is_whole(source: Page, places: [Size]) -> Bool {
   letters = source.word_at(places[0]).letters
   letters.size() == places.size and letters.end == places[places.size - 1] + 1
 }
 
 // How far a spelling is from being the start of one word of the page, at which it's 0.
-pub fn scatter(source: Page, places: [Size]) -> Int {
+fn scatter(source: Page, places: [Size]) -> Int {
   (first, last) = (places[0], places[places.size - 1])
   (last + 1 - first - places.size) * per_skipped_letter
     + (source.spots[last].word - source.spots[first].word) * per_word_crossed

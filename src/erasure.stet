@@ -1,5 +1,5 @@
 // A poem together with where it's found on its page.
-import ./choosing
+import ./choosing { Direction }
 import ./glyphs { Span, Word }
 import ./page { Page }
 import ./placing { Wanted, is_longest_placement }
@@ -102,6 +102,7 @@ pub fn Erasure.origins(self) -> List<Size?> {
 pub table Refusal | message: Str {
   no_word         | "Put the caret on a word first."
   not_placed      | "That word has no place on the page yet."
+  no_other_place  | "That word can go no further that way."
 }
 
 // Pins the word at the caret where it is, or frees it. Returns whether it's now pinned.
@@ -115,4 +116,27 @@ pub fn Erasure.toggle_pin(edit self) -> Bool {
   places = @places_of(word) else fail Refusal.not_placed
   @revise((edit written) => written.pin(word, places))
   true
+}
+
+// Pins the word at the caret somewhere else, but only where every letter that's placed still fits.
+pub fn Erasure.move_word(edit self, direction: Direction) {
+  word = @poem.word_at_caret() else fail Refusal.no_word
+  current = @places_of(word) else fail Refusal.not_placed
+
+  var freed = copy @poem
+  freed.unpin(word)
+  (all, first) = (wanted(@source.value, freed.typed), word.letters.start)
+  starts = Span {
+    start: placing.earliest(@source.letters, all)[first],
+    end: placing.latest(@source.letters, all, @places.size)[first] + 1,
+  }
+
+  places = choosing.alternative(
+    @source.value,
+    all[first..word.letters.end],
+    starts,
+    current,
+    direction,
+  ) else fail Refusal.no_other_place
+  @revise((edit written) => written.pin(word, places))
 }

@@ -38,3 +38,25 @@ test "only a word that's been placed can be pinned" {
   expect empty.toggle_pin() fails :no_word
   expect stuck.toggle_pin() fails :not_placed
 }
+
+test "a word moves from one whole word to the next, and is pinned there" {
+  var work = erasure_of("sea season sea", "sea")
+  work.move_word(:later)
+  expect blackout.text(work) == "███ ██████ sea" and work.poem.typed[0].pin == 9
+  expect work.move_word(:later) fails :no_other_place
+  work.move_word(:earlier)
+  expect blackout.text(work) == "sea ██████ ███"
+}
+
+test "with no whole word that way, it moves to close letters" {
+  var work = erasure_of("sea so we can disease", "sea")
+  work.move_word(:later)
+  expect blackout.text(work) == "███ ██ ██ ███ ██sea██"
+}
+
+test "a word that moves pushes its neighbors, but never off the page" {
+  var work = erasure_of("a b a b a", "a| b")
+  work.move_word(:later)
+  expect blackout.text(work) == "█ █ a b █"
+  expect work.move_word(:later) fails :no_other_place
+}

@@ -4,7 +4,7 @@ import ./app { Action }
 
 pub type Command = act(Action) | scroll(columns: Int, rows: Int) | quit
 
-pub const reminder = "Tab finish  ^P pin  ^O view  ^Q quit"
+pub const reminder = "Tab finish  ^P pin  ^B ^F move  ^O view  ^Q quit"
 
 const scroll_step = 8
 
@@ -39,6 +39,8 @@ table binding(key: Key, mods: Mods) -> Command? {
   :right     | :shift        => :scroll(scroll_step, 0)
   :tab       | :plain        => :act(:complete)
   :char('p') | :ctrl         => :act(:toggle_pin)
+  :char('b') | :ctrl         => :act(:move_word(:earlier))
+  :char('f') | :ctrl         => :act(:move_word(:later))
   :char('o') | :ctrl         => :act(:change_look)
   :char('q') | :ctrl         => :quit
   _          | _             => none

@@ -2,6 +2,8 @@
 import ./page { Page }
 
 const pin = "\x10"
+const back = "\x02"
+const forward = "\x06"
 const look = "\x0f"
 const home = "\x1b[H"
 const page_down = "\x1b[6~"
@@ -57,6 +59,12 @@ test "the words that remain are listed, and Tab finishes the first that fits" {
   expect screen_after("the s").contains("││ season sea ")
   expect screen_after("the s\t").contains("││ the season ")
   expect screen_after("last\t").contains("No word on the page finishes that.")
+}
+
+test "a word can be moved along the page" {
+  expect screen_after("the{forward}").contains("▇▇▇ the sea at last.")
+  expect screen_after("the{forward}{back}").contains("The season of light,")
+  expect screen_after("the{back}").contains("That word can go no further that way.")
 }
 
 test "a pasted poem is found" {
