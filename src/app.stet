@@ -1,6 +1,7 @@
 // What the writer can do, and what she's told about it. There are no ports here.
 import ./choosing { Direction }
 import ./erasure { Erasure }
+import ./glyphs { Word }
 import ./page { Page }
 import ./poem { Edit, Motion }
 import ./vocabulary
@@ -26,10 +27,11 @@ pub type Action =
   | move_word(Direction)
   | change_look
 
-// `notice` is about the latest action, and is empty if there's nothing to say.
+// `shifted` and `notice` are about the latest action, and are empty if there's nothing to say.
 pub type App {
   pub readonly work: Erasure,
   pub readonly look: Look = :working,
+  pub readonly shifted: List<Word> = [],
   pub notice: Text = "",
 }
 
@@ -37,8 +39,9 @@ pub fn App.new(take source: Page) -> App { App { work: Erasure.new(Frozen.of(sou
 
 pub fn App.act(edit self, action: Action) {
   @notice.clear()
+  @shifted.clear()
   match action {
-    :write(change) => @work.apply(change)
+    :write(change) => @write(change)
     :move_caret(motion) => @work.move_caret(motion)
     :complete => @complete()
     :toggle_pin => @toggle_pin()
@@ -47,10 +50,26 @@ pub fn App.act(edit self, action: Action) {
   }
 }
 
+fn App.write(edit self, change: Edit) {
+  before = @work
+  @work.apply(change)
+  @shifted = @work.shifted_since(before)
+
+  // A notice would hide the reason why a letter can't be placed.
+  if @shifted.is_empty() or @work.stuck_at() is not none { return }
+  others = @shifted.size - 1
+  @notice = "Shifted “{@work.poem.text_of(@shifted[others].glyphs)}”"
+  if others > 0 {
+    @notice.add(" and {others.with_noun("other word", "other words")}")
+  }
+
+  @notice.add(if change is :insert(_) { " to make room." } else { " back." })
+}
+
 fn App.complete(edit self) {
   [first] =
     vocabulary.completions(@work, 1) else return @notice.add("No word on the page finishes that.")
-  @work.apply(:insert(first.rest))
+  @write(:insert(first.rest))
 }
 
 fn App.toggle_pin(edit self) {

@@ -59,6 +59,17 @@ pub fn Erasure.places_of(self, word: Word) -> List<Size>? {
   @places[word.letters.start..word.letters.end]
 }
 
+// The words before the one at the caret that were somewhere else in an earlier version.
+pub fn Erasure.shifted_since(self, earlier: Erasure) -> List<Word> {
+  unchanged = min(@poem.caret, earlier.poem.caret)
+  @poem.words().filter(word => {
+    word.glyphs.end < unchanged
+      and earlier.places_of(word) is some(before)
+      and @places_of(word) is some(now)
+      and before != now
+  })
+}
+
 // The places that could be used instead of these letters of the poem, if the earlier ones stay
 // where they are and the later ones shift. None if an earlier one can't be placed.
 pub fn Erasure.room_for(self, letters: Span) -> Span? {

@@ -1,15 +1,17 @@
 // Draws the page as ink on paper, and scrolls it to where the poem has got to.
 import extra/term_ui as ui
 import extra/tui { Frame, Style }
-import ./app { Look }
+import ./app { App, Look }
 import ./erasure { Erasure }
-import ./glyphs { Span }
+import ./glyphs { Span, Word }
 
-// Bold and underline keep these apart on a terminal with no colors.
 const paper = Style { color: :numbered(240), background: :numbered(230) }
 const marker = Style { ..paper, color: :numbered(234) }
+
+// These differ in more than color, for terminals that have none.
 const found = Style { color: :numbered(16), background: :numbered(222), bold: true }
 const found_at_caret = Style { ..found, background: :numbered(214) }
+pub const just_shifted = Style { ..found, background: :numbered(218), italic: true }
 pub const pinned = Style { ..found, background: :numbered(153), underline: true }
 
 // This is a little lower than a full block, so that a line of paper shows between rows.
@@ -27,11 +29,11 @@ pub fn Viewport.scroll(edit self, columns: Int, rows: Int) {
   self = Viewport { top: @top + rows, left: @left + columns, follows_caret: false }
 }
 
-pub fn show(work: Erasure, look: Look, edit viewport: Viewport, width: ui.Length) {
+pub fn show(current: App, edit viewport: Viewport, width: ui.Length) {
   ui.with_size(width: width, (columns, rows) => {
     inner_rows = max(rows - 2, 1)
-    viewport.fit(work, max(columns - 2 - 2 * margin, 1), inner_rows)
-    total = work.source.rows.size
+    viewport.fit(current.work, max(columns - 2 - 2 * margin, 1), inner_rows)
+    total = current.work.source.rows.size
     visible = Span { start: viewport.top, end: min(viewport.top + inner_rows, total) }
     extent = if visible.size() < total {
       " · lines {visible.start + 1}–{visible.end} of {total}"
@@ -40,8 +42,8 @@ pub fn show(work: Erasure, look: Look, edit viewport: Viewport, width: ui.Length
     }
 
     ui.panel(
-      "{look.title}{extent}",
-      () => ui.canvas((edit frame) => draw(edit frame, work, look, visible, viewport.left)),
+      "{current.look.title}{extent}",
+      () => ui.canvas((edit frame) => draw(edit frame, current, visible, viewport.left)),
     )
   })
 }
@@ -63,10 +65,11 @@ fn scrolled_to(first: Int, target: Int, size: Int, wanted_context: Int) -> Int {
   first.clamp(target + context + 1 - size, target - context)
 }
 
-fn draw(edit frame: Frame, work: Erasure, look: Look, visible: Span, left: Int) {
+fn draw(edit frame: Frame, current: App, visible: Span, left: Int) {
   for row in 0..frame.rows { frame.put(0, row, " ".repeat(frame.columns), paper) }
 
-  (styles, covered) = (found_styles(work), covered_glyphs(work, look))
+  work = current.work
+  (styles, covered) = (found_styles(work, current.shifted), covered_glyphs(work, current.look))
   for row, span in work.source.rows[visible.start..visible.end] {
     var column = margin - left
     for index in span.start..span.end {
@@ -85,7 +88,7 @@ fn draw(edit frame: Frame, work: Erasure, look: Look, visible: Span, left: Int) 
 }
 
 // The style of each of the page's glyphs that the poem uses.
-fn found_styles(work: Erasure) -> Map<Size, Style> {
+fn found_styles(work: Erasure, shifted: [Word]) -> Map<Size, Style> {
   current = work.poem.word_at_caret()?.glyphs
   var styles = Map<Size, Style>()
   for index, origin in work.origins() {
@@ -93,6 +96,8 @@ fn found_styles(work: Erasure) -> Map<Size, Style> {
       pinned
     } else if current is some(span) and span.has(index) {
       found_at_caret
+    } else if shifted.any(word => word.glyphs.has(index)) {
+      just_shifted
     } else {
       found
     }

@@ -44,11 +44,11 @@ fn panes(edit state: State, columns: Size) {
   page_width = max(state.app.work.source.width + 2 + 2 * page_view.margin, min_side_width)
   if columns >= page_width + min_side_width {
     ui.row(() => {
-      page_view.show(state.app.work, state.app.look, edit state.viewport, :fixed(page_width))
+      page_view.show(state.app, edit state.viewport, :fixed(page_width))
       ui.column(width: :fill, () => desk(state.app.work))
     })
   } else {
-    page_view.show(state.app.work, state.app.look, edit state.viewport, :fill)
+    page_view.show(state.app, edit state.viewport, :fill)
     ui.row(height: :fixed(lower_height), () => desk(state.app.work))
   }
 }

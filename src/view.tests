@@ -67,6 +67,13 @@ test "a word can be moved along the page" {
   expect screen_after("the{back}").contains("That word can go no further that way.")
 }
 
+test "words that shift are named and highlighted until the next key" {
+  expect screen_after("sea o").contains("Shifted “sea” to make room.")
+  expect screen_after("sea o\x7f").contains("Shifted “sea” back.")
+  expect text_in(frame_after(prose, "sea o"), page_view.just_shifted) == "sea"
+  expect text_in(frame_after(prose, "sea of"), page_view.just_shifted) == ""
+}
+
 test "a pasted poem is found" {
   expect screen_after("\x1b[200~light\rat last\x1b[201~").contains("▇▇▇ ▇▇▇ ▇▇▇ at last.")
 }
