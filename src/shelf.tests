@@ -1,0 +1,56 @@
+import system { FakeDisk }
+import tasks
+import ./examples { erasure_of }
+
+with Fs, Disk, FileInfo, FileControl = FakeDisk.new()
+
+const prose = "one two three"
+
+test "a poem is saved with its page, as text and as a picture" {
+  var shelf = Shelf.new("poems")
+  expect shelf.save(erasure_of(prose, "One,\n  tree\n\n")) == "poem-001"
+  expect io.read_text("poems/poem-001.txt") == "One,\n  tree\n"
+  expect io.read_text("poems/poem-001.page.txt") == "one ███ t█ree\n"
+  expect io.read_text("poems/poem-001.page.svg").starts_with("<svg")
+}
+
+test "a blank poem isn't saved, and a draft is saved again only if it has changed" {
+  var shelf = Shelf.new("poems"), work = erasure_of("one one", "one")
+  expect shelf.save(erasure_of(prose, " \n")) is none and Fs.files.is_empty()
+  expect shelf.save(work) == "poem-001"
+  expect shelf.save(work) == "poem-001"
+  work.move_word(:later)
+  expect shelf.save(work) == "poem-002"
+}
+
+test "a number that any file has is passed over" {
+  Fs.write_file("poems/poem-001.txt", "hers")
+  Fs.write_file("poems/poem-002.page.svg", "his")
+  var shelf = Shelf.new("poems")
+  expect shelf.save(erasure_of(prose, "two")) == "poem-003"
+  expect Fs.files["poems/poem-001.txt"] == "hers" and Fs.files["poems/poem-002.page.svg"] == "his"
+}
+
+const members_poems: List<Text> = ["one", "two", "three"]
+
+// Returns the name of each member's poem, or none if her save failed.
+fn save_together() -> List<Text?> {
+  tasks.map(members_poems, poem => {
+    var shelf = Shelf.new("poems")
+    shelf.save(erasure_of(prose, poem)) catch io.Error(_) { none }
+  })
+}
+
+test "members who save at the same moment each get a number" {
+  run_as_written()
+  expect save_together().filter_map(name => name).sorted() == ["poem-001", "poem-002", "poem-003"]
+}
+
+test "whatever the disk does, a save that succeeds has its own poem and page" {
+  for member, outcome in simulate(() => save_together()) {
+    name = outcome else continue
+    poem = members_poems[member]
+    expect Fs.files["poems/{name}.txt"] == "{poem}\n"
+    expect Fs.files["poems/{name}.page.txt"].contains(poem)
+  }
+}
