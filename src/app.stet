@@ -1,9 +1,10 @@
-// What the writer can do, and what she's told about it. There are no ports here.
+// What the writer can do, and what she's told about it.
 import ./choosing { Direction }
 import ./erasure { Erasure }
 import ./glyphs { Word }
 import ./page { Page }
 import ./poem { Edit, Motion }
+import ./shelf { Shelf }
 import ./vocabulary
 
 // How much of the page is blacked out: up to the caret, all of it, or none.
@@ -26,16 +27,21 @@ pub type Action =
   | toggle_pin
   | move_word(Direction)
   | change_look
+  | save
+  | start_new_poem
 
 // `shifted` and `notice` are about the latest action, and are empty if there's nothing to say.
 pub type App {
   pub readonly work: Erasure,
   pub readonly look: Look = :working,
   pub readonly shifted: List<Word> = [],
-  pub notice: Text = "",
+  pub readonly notice: Text = "",
+  shelf: Shelf,
 }
 
-pub fn App.new(take source: Page) -> App { App { work: Erasure.new(Frozen.of(source)) } }
+pub fn App.new(take source: Page, take folder: Path) -> App {
+  App { work: Erasure.new(Frozen.of(source)), shelf: Shelf.new(folder) }
+}
 
 pub fn App.act(edit self, action: Action) {
   @notice.clear()
@@ -47,6 +53,10 @@ pub fn App.act(edit self, action: Action) {
     :toggle_pin => @toggle_pin()
     :move_word(direction) => @move_word(direction)
     :change_look => @look = next_look(@look)
+    :save => _ = @save_and_tell()
+    :start_new_poem => if @save_and_tell() {
+      (@work, @look) = (Erasure.new(@work.source), :working)
+    }
   }
 }
 
@@ -84,6 +94,24 @@ fn App.toggle_pin(edit self) {
 fn App.move_word(edit self, direction: Direction) {
   @work.move_word(direction) catch refusal { return @notice.add(refusal.message) }
   @notice = "Moved and pinned."
+}
+
+// Returns what to tell the writer, or none if there's no poem to save.
+pub fn App.save(edit self) -> Text? {
+  name = try @shelf.save(@work)
+  caution = if @work.stuck_at() is none { "" } else { " Only part of the poem was found." }
+  "Saved {@shelf.folder.display()}/{name}.txt and its page.{caution}"
+}
+
+// Returns false if the save failed.
+fn App.save_and_tell(edit self) -> Bool {
+  message = @save() catch e {
+    @notice = "Not saved: {e}"
+    return false
+  }
+
+  @notice = message else "There's no poem to save yet."
+  true
 }
 
 // Says which letter can't be placed and why, if there is one.

@@ -4,7 +4,7 @@ import ./app { Action }
 
 pub type Command = act(Action) | scroll(columns: Int, rows: Int) | quit
 
-pub const reminder = "Tab finish  ^P pin  ^B ^F move  ^O view  ^Q quit"
+pub const reminder = "Tab finish  ^P pin  ^B ^F move  ^O view  ^S save  ^N new  ^Q quit"
 
 const scroll_step = 8
 
@@ -42,6 +42,8 @@ table binding(key: Key, mods: Mods) -> Command? {
   :char('b') | :ctrl         => :act(:move_word(:earlier))
   :char('f') | :ctrl         => :act(:move_word(:later))
   :char('o') | :ctrl         => :act(:change_look)
+  :char('s') | :ctrl         => :act(:save)
+  :char('n') | :ctrl         => :act(:start_new_poem)
   :char('q') | :ctrl         => :quit
   _          | _             => none
 }

@@ -1,4 +1,4 @@
-// erasure [PAGE]
+// erasure [PAGE] [--out FOLDER]
 //
 // Finds a poem, as it's typed, in a page of someone else's prose.
 import cli
@@ -7,15 +7,17 @@ import screen_io { ScreenIo }
 import terminal
 import extra/term_ui as ui
 import ./app { App }
+import ./blackout
 import ./page { Page }
 import ./view { State }
 
 // Finds a poem, as you type it, in a page of someone else's prose.
 data Options {
   page: cli.File?,  // a text file, or else the opening of Moby-Dick
+  out: cli.File?,   // where to save poems, or else in ./poems
 }
 
-Options is cli.Cli { page as "PAGE" }
+Options is cli.Cli { page as "PAGE", out as "-o --out FOLDER" }
 
 const sample: Str = embed "sample.txt"
 
@@ -41,16 +43,31 @@ fn run_on_screen(edit state: State) -> ui.Ending {
   ending
 }
 
+// Returns false if the poem couldn't be saved, and then prints it so that it isn't lost.
+fn save_on_leaving(edit current: App) -> Bool {
+  message = current.save() catch e {
+    Console.print("{current.work.poem.text()}\n\n{blackout.text(current.work)}")
+    Log.line("erasure: can't save the poem, so it's printed above: {e}")
+    return false
+  }
+
+  if message is some(saved) { Console.print(saved) }
+  true
+}
+
 fn main() -> u8 {
   options = cli.read<Options>("erasure") catch e { return cli.report(e) }
   source = load(options.page) catch e { return io.report(1, "erasure: can't read the page: {e}") }
   if source.letters.is_empty() { return io.report(1, "erasure: that page has no letters") }
 
-  var state = State { app: App.new(source) }
+  folder: Path = if options.out is some(named) { named.path() } else { "poems" }
+  var state = State { app: App.new(source, folder) }
   ending = run_on_screen(edit state) catch e {
+    _ = save_on_leaving(edit state.app)
     return io.report(1, "erasure: can't use the terminal: {e}")
   }
 
+  if not save_on_leaving(edit state.app) { return 1 }
   match ending {
     :quit => 0
     :interrupted => 130  // as a shell reports Ctrl-C

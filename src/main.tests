@@ -53,3 +53,24 @@ test "a page that's missing, isn't text or has no letters is refused" {
   Fs.write_file("page.txt", "* * *\n")
   expect main() == 1 and Log.lines[2].contains("has no letters")
 }
+
+test "the poem is saved however the writer leaves" {
+  run_as_written()
+  Env.arguments = ["--out", "group"]
+  Stdin.after(1s, "call me")
+  match each("\x11", "\x03", "hang up") {
+    "hang up" => Signals.after(2s, :hup)
+    key => Stdin.after(2s, key)
+  }
+
+  _ = main()
+  expect Fs.files["group/poem-001.txt"] == "call me\n"
+  expect Fs.files["group/poem-001.page.txt"].starts_with("Call me ████████ ")
+}
+
+test "a poem that can't be saved is printed" {
+  run_as_written()
+  Fs.free_bytes = 0
+  Stdin.after(1s, "call me\x11")
+  expect main() == 1 and Stdout.out.contains("call me\n\nCall me ████████ ")
+}

@@ -1,10 +1,15 @@
 // A Session runs the view with no terminal.
+import system { FakeDisk }
 import ./page { Page }
+
+with Fs, Disk, FileInfo, FileControl = FakeDisk.new()
 
 const pin = "\x10"
 const back = "\x02"
 const forward = "\x06"
 const look = "\x0f"
+const save = "\x13"
+const new_poem = "\x0e"
 const home = "\x1b[H"
 const page_down = "\x1b[6~"
 const shift_left = "\x1b[1;2D"
@@ -12,7 +17,7 @@ const shift_left = "\x1b[1;2D"
 const prose = "The season of light,\nand the sea at last."
 
 fn frame_after(text: Str, typed: Str, size: (Int, Int) = (80, 24)) -> Frame {
-  var state = State { app: App.new(Page.new(text)) }, session = ui.Session.new(size)
+  var state = State { app: App.new(Page.new(text), "poems") }, session = ui.Session.new(size)
   session.send_keys(typed)
   session.render((edit provider) => with ui.View = edit provider { show(edit state) })
 }
@@ -72,6 +77,22 @@ test "words that shift are named and highlighted until the next key" {
   expect screen_after("sea o\x7f").contains("Shifted “sea” back.")
   expect text_in(frame_after(prose, "sea o"), page_view.just_shifted) == "sea"
   expect text_in(frame_after(prose, "sea of"), page_view.just_shifted) == ""
+}
+
+test "a save says where the poem went, and whether it was all found" {
+  expect screen_after(save).contains("There's no poem to save yet.")
+  expect screen_after("sea{save}").contains("Saved poems/poem-001.txt and its page.\n")
+  expect screen_after("lazy{save}").contains("Only part of the poem was found.")
+  expect Fs.files["poems/poem-002.txt"] == "lazy\n"
+}
+
+test "a new poem begins only once the last one is saved" {
+  expect screen_after("sea{new_poem}").contains("Type a poem.")
+  expect Fs.files["poems/poem-001.txt"] == "sea\n"
+
+  Fs.free_bytes = 0
+  screen = screen_after("light{new_poem}")
+  expect screen.contains("Not saved") and screen.contains("││ light ")
 }
 
 test "a pasted poem is found" {
