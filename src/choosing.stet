@@ -44,7 +44,7 @@ fn propose(source: Page, poem: [Wanted], words: [Span]) -> List<Size> {
   var spelled = List<List<Size>>()
   for index, span in reverse spans {
     path = stages[index + 1][chosen]
-    spelled.push(in_fewer_pieces(source, poem[span.start..span.end], path.places))
+    spelled.push(in_longest_runs(source, poem[span.start..span.end], path.places))
     chosen = path.previous
   }
 
@@ -111,7 +111,7 @@ pub fn alternative(
   nearest = options.find_where(places => is_whole(source, places))
     else options.find_where(places => scatter(source, places) <= 2 * least)
     else panic("the least scattered spelling is good enough")
-  in_fewer_pieces(source, word, options[nearest])
+  in_longest_runs(source, word, options[nearest])
 }
 
 // Visits the tightest spelling of the word from each place in `starts` that has its first letter.
@@ -153,18 +153,28 @@ fn scatter(source: Page, places: [Size]) -> Int {
 
 fn starts_word(source: Page, place: Size) -> Bool { source.word_at(place).letters.start == place }
 
-// Between the same first and last letters, gathering the rest at the end may leave longer runs.
-fn in_fewer_pieces(source: Page, word: [Wanted], places: [Size]) -> List<Size> {
+// Between the same first and last letters, gathering some of the rest at the end may leave longer
+// runs, which are easier to read.
+fn in_longest_runs(source: Page, word: [Wanted], places: [Size]) -> List<Size> {
   up_to_last = source.letters[..places[places.size - 1] + 1]
-  gathered = places[..1] + placing.latest(up_to_last, word[1..], word.size - 1)
-  if gap_count(gathered) < gap_count(places) { gathered } else { places }
-}
-
-fn gap_count(places: [Size]) -> Int {
-  var count = 0
-  for index in 1..places.size {
-    if places[index] > places[index - 1] + 1 { count += 1 }
+  at_end = placing.latest(up_to_last, word, word.size)
+  var best = copy places
+  for split in reverse 1..word.size {
+    if at_end[split] == places[split] { continue }
+    gathered = places[..split] + at_end[split..]
+    if run_score(gathered) > run_score(best) { best = gathered }
   }
 
-  count
+  best
+}
+
+// Each letter scores as many as come before it in its run.
+fn run_score(places: [Size]) -> Int {
+  var total = 0, run = 0
+  for index in 1..places.size {
+    run = if places[index] == places[index - 1] + 1 { run + 1 } else { 0 }
+    total += run
+  }
+
+  total
 }

@@ -36,7 +36,10 @@ test "a word stays on one row if it can" {
   expect chosen("most\nare most are", "star") == "most\nare moST ARe"
 }
 
-test "letters are gathered into runs" { expect chosen("my old spoon", "moon") == "My old spOON" }
+test "letters are gathered into runs" {
+  expect chosen("my old spoon", "moon") == "My old spOON"
+  expect chosen("cherish very nearly the same", "cherishes") == "CHERISH very nearly thE Same"
+}
 
 test "two words don't run together if they needn't" {
   expect chosen("xatox tox", "a to") == "xAtox TOx"
