@@ -4,7 +4,8 @@ import ./app { Action }
 
 pub type Command = act(Action) | scroll(columns: Int, rows: Int) | quit
 
-pub const reminder = "Tab finish  ^P pin  ^B ^F move  ^O view  ^S save  ^N new  ^Q quit"
+pub const reminder =
+  "Tab finish  ^P pin  ^B ^F move  ^O view  PgDn scroll  ^S save  ^N new  ^Q quit"
 
 const scroll_step = 8
 

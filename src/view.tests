@@ -95,6 +95,10 @@ test "a new poem begins only once the last one is saved" {
   expect screen.contains("Not saved") and screen.contains("││ light ")
 }
 
+test "the reminder of the keys fits in 80 columns" {
+  expect screen_after("").contains(keys.reminder)
+}
+
 test "a pasted poem is found" {
   expect screen_after("\x1b[200~light\rat last\x1b[201~").contains("▇▇▇ ▇▇▇ ▇▇▇ at last.")
 }
