@@ -19,6 +19,9 @@ data Options {
 
 Options is cli.Cli { page as "PAGE", out as "-o --out FOLDER" }
 
+// The program only ever adds files, so it can't harm the source page or anyone's saved poem.
+claim never uses files except [io.read_text, io.list_names, io.make_folders, io.save_new]
+
 const sample: Str = embed "sample.txt"
 
 // How long the program has to finish after a signal such as SIGTERM.
