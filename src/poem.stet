@@ -58,8 +58,11 @@ fn Poem.insert(edit self, text: Str) {
     added[0].pin = @typed[start].pin
   }
 
-  @typed = @typed[..start] + added + @typed[@caret..]
-  @caret = start + added.size
+  after_caret = @typed.split_off(@caret)
+  @typed.truncate(start)
+  @typed.append(added)
+  @caret = @typed.size
+  @typed.append(after_caret)
 }
 
 // `places` has one for each of the word's letters.
