@@ -18,3 +18,25 @@
    from nearby letters.
 6. A word that I'm offered really fits at the caret.
 7. My poem isn't lost when I leave, and saving it never overwrites anyone else's.
+
+## Other rules
+- Letters match whatever their case. Accents are ignored on a to z, and ſ is an s. The page shows
+  its own spelling, and the poem keeps mine.
+- My punctuation shows on the page only where the page has the same mark right after that letter.
+- An apostrophe between letters is inside a word, and a hyphen ends one.
+- The page keeps its lines, and a narrow terminal scrolls it. But if any line is over 100 columns,
+  the page is wrapped at 72, once, as it's loaded.
+- In the page and the poem, tabs become spaces, ligatures such as ﬁ are spelled out, and invisible
+  characters are dropped. A page with no letters is refused.
+- A whole word wins however far down the page it is. Otherwise closeness is weighed against using up
+  the page, and two of my words are kept from running together if that costs little.
+- Past a letter that can't be placed, only pinned words show, and no words are offered.
+- A pin holds letters. Ones that I add to a pinned word are free, and Ctrl-P frees the whole word.
+- A word moves to the next whole word in that direction if there is one, and otherwise to close
+  letters. It never moves so far that a letter that was placed no longer fits.
+- The words that remain stop where the rest of the poem would have no room. Each is listed once,
+  but the count includes repeats.
+- Ctrl-C, closing the terminal and SIGTERM save too. If saving on the way out fails, the poem and
+  its page are printed, and the exit code is 1.
+- A blank poem isn't saved, and nor is one that's the same as the last save. Pins aren't saved.
+- A save that fails partway leaves the files that it wrote, and the next one takes a new number.
