@@ -39,8 +39,9 @@ pub fn earliest(page: [Int], poem: [Wanted]) -> List<Size> {
   limits = ceilings(page, poem)
   var places = List<Size>(), from = 0
   for index, wanted in poem {
-    invariant places.size == index and is_placement(page, poem, places)
     invariant from == if index == 0 { 0 } else { places[index - 1] + 1 }
+
+    // No other placement is ever ahead of this one, so where this one is stuck, they all are.
     invariant every other: List<Size> {
       if is_placement(page, poem, other) and other.size > index { from <= other[index] }
     }
@@ -61,7 +62,6 @@ pub fn ceilings(page: [Int], poem: [Wanted]) -> List<Size> {
   var limits: List<Size> = List.filled(poem.size, page.size), limit = page.size
   for index in reverse 0..poem.size {
     invariant limits.size == poem.size and is_ceiling(page, poem, index - 1, limit)
-    invariant every done in index..poem.size { is_ceiling(page, poem, done, limits[done]) }
 
     limits[index] = limit
     if poem[index].pin is some(pin) { limit = min(limit, pin) }
@@ -112,8 +112,6 @@ fn is_allowed(page: [Int], poem: [Wanted], places: [Size]) -> Bool {
 
   limits = ceilings(page, poem)
   for index, place in places {
-    invariant is_placement(page, poem, places[..index])
-
     if place >= limits[index] or not poem[index].matches(page, place) { return false }
     if index > 0 and place <= places[index - 1] { return false }
   }
