@@ -16,7 +16,9 @@ fn cover(source: [Glyph], shown: Set<Size>) -> List<Cell> {
     match result[index] {
       :kept(glyph) =>
         glyph == source[index] and (shown.has(index) or glyph.kind is :space | :line_break)
-      :bar(width) => width == source[index].width and not shown.has(index)
+      :bar(width) => width == source[index].width
+        and not shown.has(index)
+        and source[index].kind is :letter | :mark
     }
   }
 
