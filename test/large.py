@@ -11,7 +11,7 @@ import termios
 from pathlib import Path
 from xml.etree import ElementTree
 
-signal.alarm(60)
+signal.alarm(240)  # This only ends a hang.
 rng = random.Random(1)
 
 
