@@ -4,10 +4,12 @@
 import cli
 import io
 import screen_io { ScreenIo }
+import tasks
 import terminal
 import extra/term_ui as ui
 import ./app { App }
 import ./blackout
+import ./erasure { Erasure }
 import ./page { Page }
 import ./view { State }
 
@@ -24,21 +26,31 @@ claim never uses files except [io.read_text, io.list_names, io.make_folders, io.
 
 const sample: Str = embed "sample.txt"
 
-// How long the program has to finish after a signal such as SIGTERM.
-const time_to_stop = 5s
+// How long the program has to finish after a signal such as SIGTERM. That's long, since it can't
+// save until it has caught up with the keys, and in a whole book each may take a second.
+const time_to_stop = 10m
 
 fn load(file: cli.File?) -> Page {
   named = file else return Page.new(sample)
   Page.new(io.read_text(named.path()))
 }
 
-// Takes over the terminal, runs the view until it ends, and then puts the terminal back.
-fn run_on_screen(edit state: State) -> ui.Ending {
+type LastSave = no_poem | saved(Text) | failed(io.Error)
+
+// Takes over the terminal, runs the view until it ends, saves, and then puts the terminal back.
+fn run_on_screen(edit state: State, edit last_save: LastSave) -> ui.Ending {
+  // However the view ends, the poem is saved.
+  claim after ui.run returned _ { save_on_leaving called }
+
   options = ui.Options { uses_mouse: false }
   (ending, received) = terminal.full_screen(time_to_stop, screen => with ScreenIo = screen.io() {
-    ui.run(edit state, options, (edit draft, edit provider) => with ui.View = edit provider {
+    how = ui.run(edit state, options, (edit draft, edit provider) => with ui.View = edit provider {
       view.show(edit draft)
     })
+
+    // Once the terminal is back, a second Ctrl-C or any other signal ends the program at once.
+    last_save = tasks.uncanceled(time_to_stop, () => save_on_leaving(edit state.app))
+    how
   })
 
   // If a signal stopped the program, it exits by that signal once main has returned.
@@ -46,16 +58,21 @@ fn run_on_screen(edit state: State) -> ui.Ending {
   ending
 }
 
-// Returns false if the poem couldn't be saved, and then prints it so that it isn't lost.
-fn save_on_leaving(edit current: App) -> Bool {
-  message = current.save() catch e {
-    Console.print("{current.work.poem.text()}\n\n{blackout.text(current.work)}")
-    Log.line("erasure: can't save the poem, so it's printed above: {e}")
-    return false
-  }
+fn save_on_leaving(edit current: App) -> LastSave {
+  message = current.save() catch e { return :failed(e) }
+  :saved(message else return :no_poem)
+}
 
-  if message is some(saved) { Console.print(saved) }
-  true
+// A poem that couldn't be saved is printed, so that it isn't lost.
+fn tell(last_save: LastSave, work: Erasure) {
+  match last_save {
+    :no_poem => {}
+    :saved(message) => Console.print(message)
+    :failed(e) => {
+      Console.print("{work.poem.text()}\n\n{blackout.text(work)}")
+      Log.line("erasure: can't save the poem, so it's printed above: {e}")
+    }
+  }
 }
 
 fn main() -> u8 {
@@ -64,13 +81,14 @@ fn main() -> u8 {
   if source.letters.is_empty() { return io.report(1, "erasure: that page has no letters") }
 
   folder: Path = if options.out is some(named) { named.path() } else { "poems" }
-  var state = State { app: App.new(source, folder) }
-  ending = run_on_screen(edit state) catch e {
-    _ = save_on_leaving(edit state.app)
+  var state = State { app: App.new(source, folder) }, last_save = LastSave.no_poem
+  ending = run_on_screen(edit state, edit last_save) catch e {
+    tell(last_save, state.app.work)
     return io.report(1, "erasure: can't use the terminal: {e}")
   }
 
-  if not save_on_leaving(edit state.app) { return 1 }
+  tell(last_save, state.app.work)
+  if last_save is :failed(_) { return 1 }
   match ending {
     :quit => 0
     :interrupted => 130  // as a shell reports Ctrl-C

@@ -1,4 +1,5 @@
 // These tests run the real main on a fake terminal. Time is simulated, so waiting takes no time.
+import sim
 import sockets { FakeSignals }
 import system { FakeDisk, FakeEnv, FakeLog, FakeStdin, FakeStdout }
 import unix { FakeTerminal }
@@ -58,8 +59,10 @@ test "the poem is saved however the writer leaves" {
   run_as_written()
   Env.arguments = ["--out", "group"]
   Stdin.after(1s, "call me")
-  match each("\x11", "\x03", "hang up") {
+  match each("\x11", "\x03", "hang up", "SIGTERM", "SIGINT") {
     "hang up" => Signals.after(2s, :hup)
+    "SIGTERM" => Signals.after(2s, :term)
+    "SIGINT" => Signals.after(2s, :int)
     key => Stdin.after(2s, key)
   }
 
@@ -73,4 +76,42 @@ test "a poem that can't be saved is printed" {
   Fs.free_bytes = 0
   Stdin.after(1s, "call me\x11")
   expect main() == 1 and Stdout.out.contains("call me\n\nCall me ████████ ")
+}
+
+test "a poem that can't be saved is printed after SIGTERM too" {
+  run_as_written()
+  Fs.free_bytes = 0
+  Stdin.after(1s, "call me")
+  Signals.after(2s, :term)
+  expect main() == 1 and Stdout.out.contains("call me\n\nCall me ████████ ")
+}
+
+// Stands for a bug that a key runs into: a save that's made in the first two seconds panics.
+type BuggyDisk { until: Moment }
+
+BuggyDisk is Fs {
+  forward begin,
+    read,
+    write,
+    list_with_stat,
+    stat_path,
+    prefetch,
+    mkdir,
+    mkdir_above,
+    rename,
+    remove
+
+  fn list(self, at: system.At) -> Fs.list {
+    if Clock.now() < @until { panic("a bug") }
+    Fs.list(at)
+  }
+}
+
+test "a panic costs only its own key, and the poem is still saved" {
+  run_as_written()
+  sim.allow_panics(1)
+  Stdin.after(1s, "call\x13 me")
+  Stdin.after(3s, "\x11")
+  with Fs = BuggyDisk { until: Clock.now() + 2s } { expect main() == 0 }
+  expect Fs.files["poems/poem-001.txt"] == "call me\n" and not Fs.files.has("poems/poem-002.txt")
 }

@@ -1,0 +1,84 @@
+#!/usr/bin/env python3
+"""Interrupts the built program at the worst moments, and checks that the poem is saved anyway."""
+import fcntl
+import os
+import pty
+import signal
+import struct
+import subprocess
+import termios
+import time
+from pathlib import Path
+
+signal.alarm(240)  # This only ends a hang.
+
+# On a page this long, a save or a key takes long enough to be interrupted.
+page = "call me the sea at last and so on to the end\n" * 10_000
+Path("book.txt").write_text(page)
+
+
+class Writer:
+    def __init__(self, folder):
+        self.folder = Path(folder)
+        self.terminal, programs_end = pty.openpty()
+        fcntl.ioctl(self.terminal, termios.TIOCSWINSZ, struct.pack("4H", 24, 80, 0, 0))
+        self.program = subprocess.Popen(
+            [os.environ["PROGRAM"], "book.txt", "--out", folder],
+            stdin=programs_end,
+            stdout=programs_end,
+            stderr=subprocess.DEVNULL,
+            start_new_session=True,
+            preexec_fn=lambda: fcntl.ioctl(0, termios.TIOCSCTTY, 0),
+        )
+        os.close(programs_end)
+        self.type("", until="Type a poem")
+
+    def type(self, keys, until=""):
+        os.write(self.terminal, keys.encode())
+        shown = b""
+        while until.encode() not in shown:
+            shown += os.read(self.terminal, 1 << 16)
+
+    def saved_poem(self):
+        try:
+            while os.read(self.terminal, 1 << 16):
+                pass
+        except OSError:  # Either end has been closed.
+            pass
+        self.program.wait()
+        assert len((self.folder / "poem-001.page.txt").read_text(encoding="utf-8")) == len(page)
+        assert (self.folder / "poem-001.page.svg").exists()
+        return (self.folder / "poem-001.txt").read_text()
+
+
+def pasted(text):
+    return f"\x1b[200~{text}\x1b[201~"
+
+
+leaves_screen = "\x1b[?1049l"
+
+writer = Writer("terminated")
+writer.type(pasted("sea me"), until="sea me")
+writer.program.terminate()
+assert writer.saved_poem() == "sea me\n"
+assert writer.program.returncode == -signal.SIGTERM
+
+writer = Writer("ctrl-c-twice")
+writer.type("sea me\x03", until=leaves_screen)
+writer.program.send_signal(signal.SIGINT)
+assert writer.saved_poem() == "sea me\n"
+
+writer = Writer("quit-and-closed")
+writer.type("sea me\x11", until=leaves_screen)
+os.close(writer.terminal)
+assert writer.saved_poem() == "sea me\n"
+
+# These keys take longer than the few seconds that a program usually gets after a signal.
+poem, backlog = "sea me " * 40, "at last " * 3 + "end"
+writer = Writer("backlog")
+writer.type(pasted(poem), until="sea me")
+writer.type(backlog)
+time.sleep(1)
+writer.program.terminate()
+saved = writer.saved_poem().strip()
+assert saved.startswith(poem.strip()) and (poem + backlog).startswith(saved)
