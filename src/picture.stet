@@ -28,7 +28,7 @@ pub fn svg(work: Erasure) -> Text {
     {shapes}</g>
     </svg>
     """
-  picture.text()
+  picture.xml()
 }
 
 // Each glyph gets its own position, so that no font can move it. One stroke of the marker runs

@@ -21,3 +21,7 @@ test "markup on the page is escaped" {
   expect shapes("a<&", "a<&")[1..]
     == ["<text x='60' y='65'>&lt;</text>", "<text x='72' y='65'>&amp;</text>"]
 }
+
+test "a character that XML forbids doesn't spoil the picture" {
+  expect shapes("a\u{ffff}", "a\u{ffff}")[1..] == ["<text x='60' y='65'>\u{fffd}</text>"]
+}
