@@ -27,7 +27,8 @@
 - The page keeps its lines, and a narrow terminal scrolls it. But if any line is over 100 columns,
   the page is wrapped at 72, once, as it's loaded.
 - In the page and the poem, tabs become spaces, ligatures such as ﬁ are spelled out, and invisible
-  characters are dropped. A page with no letters is refused.
+  characters are dropped. One that's attached to a letter, such as a joiner, stays with it but
+  doesn't affect what it matches. A page with no letters is refused.
 - A whole word wins however far down the page it is. Otherwise closeness is weighed against using up
   the page, and two of my words are kept from running together if that costs little.
 - Past a letter that can't be placed, only pinned words show, and no words are offered.

@@ -59,9 +59,15 @@ fn glyph_of(cluster: Str) -> Glyph? {
     return Glyph { text: "\n", key: "\n", kind: :line_break, width: 0 }
   }
 
+  // A joiner or a variation selector stays in the text, since it affects how that's drawn.
+  var visible = ""
+  for char in cluster.chars {
+    if not unicode.is_default_ignorable(char) { visible.push_char(char) }
+  }
+
   width = unicode.display_width(cluster)
-  if width <= 0 { return none }
-  Glyph { text: cluster, key: key_of(cluster), kind: kind_of(cluster), width }
+  if width <= 0 or visible.is_empty() { return none }
+  Glyph { text: cluster, key: key_of(visible), kind: kind_of(visible), width }
 }
 
 fn kind_of(cluster: Str) -> Kind {
@@ -76,7 +82,9 @@ fn is_apostrophe(cluster: Str) -> Bool { cluster is "'" | "’" | "ʼ" }
 // Accents are ignored only on a to z. In other scripts a mark often makes a different letter.
 fn key_of(cluster: Str) -> Text {
   if is_apostrophe(cluster) { return "'" }
-  folded = unicode.nfd(unicode.fold_simple(cluster))
+
+  // A Greek iota below a letter folds differently once it's apart from it, so that comes first.
+  folded = unicode.fold_simple(unicode.nfd(cluster))
   if folded.get(0) is some(base) and base.is_letter() {
     folded.first_bytes(1).lower_ascii()
   } else {
@@ -116,7 +124,7 @@ pub fn words(glyphs: [Glyph]) -> List<Word> {
 fn continues_word(before: [Glyph]) -> Bool {
   match before {
     [.., last] if last.kind is :letter => true
-    [.., letter, last] => letter.kind is :letter and is_apostrophe(last.text)
+    [.., letter, last] => letter.kind is :letter and last.key == "'"
     else => false
   }
 }

@@ -20,6 +20,17 @@ test "a mark in another script makes another letter" {
   expect keys("कि") != keys("का")
 }
 
+test "a letter is the same whether its accents are typed with it or after it" {
+  letter = each("é", "й", "ᾳ", "ᾯ", "ῷ", "한")
+  expect keys(unicode.nfd(letter)) == keys(letter)
+}
+
+test "an invisible character doesn't make another letter" {
+  expect keys("می\u{200c}خواهم") == keys("میخواهم")
+  expect keys("葛\u{e0100}") == keys("葛")
+  expect words(split("o'\u{200d}er")).size == 1 and keys("a\u{3164}b") == "ab"
+}
+
 test "tabs, ligatures and line ends are made plain" {
   expect join(split("a\tb\r\n\tﬁne\rend")) == "a       b\n        fine\nend"
 }

@@ -40,13 +40,13 @@ fn words_in(source: Page, room: Span) -> [Word] {
 }
 
 fn words_starting(source: Page, room: Span, stem: [Glyph], max_count: Size) -> List<List<Glyph>> {
-  var found = List<List<Glyph>>(), seen = Set<Text>()
+  var found = List<List<Glyph>>(), seen = Set<List<Text>>()
   for word in words_in(source, room) {
     if found.size == max_count { break }
     spelling = source.glyphs[word.glyphs.start..word.glyphs.end]
     if not extends(spelling, stem) { continue }
 
-    key = spelling.map(glyph => glyph.key).join("")
+    key = spelling.map(glyph => glyph.key)
     if not seen.has(key) { found.push(spelling) }
     seen.add(key)
   }

@@ -34,3 +34,7 @@ test "a half-typed word is completed from what remains" {
   expect completions(erasure_of(prose, "a s"), 99).map(one => one.rest) == ["ailor's", "ea"]
   expect completions(erasure_of(prose, each("se ", "s|e", "dusk", "")), 99).is_empty()
 }
+
+test "words are told apart letter by letter" {
+  expect remaining(erasure_of("ᾳ αι", ""), 99) == ["ᾳ", "αι"]
+}
