@@ -33,6 +33,7 @@
   the page, and two of my words are kept from running together if that costs little.
 - Past a letter that can't be placed, only pinned words show, and no words are offered.
 - A pin holds letters. Ones that I add to a pinned word are free, and Ctrl-P frees the whole word.
+  An accent that I add to a pinned letter keeps the pin, unless it makes a different letter.
 - A word moves to the next whole word in that direction if there is one, and otherwise to close
   letters. It never moves so far that a letter that was placed no longer fits.
 - The words that remain stop where the rest of the poem would have no room. Each is listed once,

@@ -1,9 +1,9 @@
-// Plays at random, and checks the rules in NOTES.md after every step. The checks read only the
-// texts and the pins, and share no code with the search.
+// Plays at random, and checks the rules in NOTES.md after every step, against model.tests.
 import ./blackout
 import ./choosing { Direction }
 import ./erasure { Erasure }
 import ./examples { erasure_of }
+import ./model { Seen, letter_indexes, letters_of, placeable_count, read_on, seen_in }
 import ./poem { Motion }
 import ./vocabulary
 
@@ -20,92 +20,165 @@ table Piece  | text: Str {
   comma      | ","
 }
 
+// Text in which bytes, characters, letters and columns all count differently.
+table Odd     | text: Str {
+  accent      | "\u{306}"
+  wide        | "海"
+  wide_words  | "海a 海。"
+  ligature    | "ﬁ"
+  fi          | "fi "
+  tab         | "\t"
+  accented    | "É"
+  e           | "e\u{306}"
+  cyrillic    | "И"
+  short_i     | " й"
+  long_s      | "a’ſ "
+  soft_hyphen | "s\u{ad}a"
+  markup      | "<"
+  line        | "\n"
+}
+
 type Step = insert(Piece) | delete(Motion) | move_caret(Motion) | toggle_pin | move_word(Direction)
 
-fn letters_in(text: Str) -> List<u8> { text.lower_ascii().bytes.filter(byte => byte.is_letter()) }
+// The program's work, beside what the model says that the page and the poem are.
+data Game { work: Erasure, page: List<Seen>, poem: List<Seen> = [] }
 
-fn pins_of(work: Erasure) -> List<Size?> { work.poem.letters().map(typed => typed.pin) }
-
-// Keeps every place that each letter could have, and counts the letters until there's none.
-fn placeable_count(page: [u8], letters: [u8], pins: [Size?]) -> Size {
-  var reachable: List<Int> = [-1]
-  for index, letter in letters {
-    reachable = List.filled_by(page.size, place => Int(place)).filter(place => {
-      page[place] == letter
-        and reachable.any(before => before < place)
-        and (pins[index] else place) == place
-        and pins[index + 1..].all(pin => place < (pin else page.size))
-    })
-
-    if reachable.is_empty() { return index }
-  }
-
-  letters.size
+fn Game.new(prose: Str) -> Game {
+  source = "{prose}."
+  Game { work: erasure_of(source, ""), page: seen_in(source) }
 }
 
-fn check_page(source: Str, work: Erasure) {
-  shown = blackout.text(work)
-  expect shown.char_count() == source.size
-  for index, char in shown.char_list() { expect char == '█' or char == Char(source[index]) }
-
-  (letters, pins) = (letters_in(work.poem.text()), pins_of(work))
-  count = placeable_count(letters_in(source), letters, pins)
-  marked = work.stuck_at().map(index => letters_in(work.poem.text()[..index + 1]).size - 1)
-  expect marked == if count < letters.size { some(count) } else { none }
-
-  var spelled = List<u8>()
-  for index, letter in letters {
-    if index < count or pins[index] is not none { spelled.push(letter) }
+fn Game.type_text(edit self, text: Str) {
+  after_caret = @poem.split_off(@work.poem.caret)
+  @work.apply(:insert(text))
+  if text == "\t" {
+    // No rule says how many spaces a tab in the poem becomes.
+    spaces = @work.poem.caret - @poem.size
+    expect 1 <= spaces <= 8
+    read_on(edit @poem, " ".repeat(spaces))
+  } else {
+    read_on(edit @poem, text)
   }
 
-  expect letters_in(shown) == spelled
+  expect @work.poem.caret == @poem.size
+  @poem.append(after_caret)
+  @check()
 }
 
-fn check_offers(work: Erasure) {
-  offers = vocabulary.remaining(work, 99).map(word => " {word} ")
-    + vocabulary.completions(work, 99).map(completion => completion.rest)
-  for offer in offers {
-    var tried = copy work
-    tried.apply(:insert(offer))
-    expect tried.places.size == work.places.size + letters_in(offer).size
-  }
-}
-
-fn take_step(edit work: Erasure, step: Step) {
-  before = work
-  var pins = work.poem.typed.map(typed => typed.pin)
-  caret = work.poem.caret
+fn Game.take_step(edit self, step: Step) {
+  before = @work
   match step {
-    :insert(piece) => {
-      work.apply(:insert(piece.text))
-      for _ in piece.text.bytes { pins.insert(caret, none) }
-    }
+    :insert(piece) => return @type_text(piece.text)
     :delete(motion) => {
-      work.apply(:delete(motion))
-      pins.remove_range(work.poem.caret, work.poem.caret + pins.size - work.poem.typed.size)
+      @work.apply(:delete(motion))
+      caret = @work.poem.caret
+      @poem.remove_range(caret, caret + @poem.size - @work.poem.typed.size)
     }
-    :move_caret(motion) => work.move_caret(motion)
-    :toggle_pin => _ = work.toggle_pin() catch erasure.Refusal(_) {}
-    :move_word(direction) => work.move_word(direction) catch erasure.Refusal(_) {}
+    :move_caret(motion) => @work.move_caret(motion)
+    :toggle_pin => _ = @work.toggle_pin() catch erasure.Refusal(_) {}
+    :move_word(direction) => @work.move_word(direction) catch erasure.Refusal(_) {}
   }
 
   // Pinning and moving change only their own word's pins, and never cost the poem a letter.
-  is_about_pins = step is :toggle_pin | :move_word(_)
-  if is_about_pins { expect work.places.size >= before.places.size }
-  for index, typed in work.poem.typed {
-    is_own = before.poem.word_at_caret() is some(word) and word.glyphs.has(index)
-    expect typed.pin == pins[index] or (is_about_pins and is_own)
+  if step is :toggle_pin | :move_word(_) and before.poem.word_at_caret() is some(word) {
+    expect @work.places.size >= before.places.size
+    for index in word.glyphs.start..word.glyphs.end {
+      @poem[index].pin = @work.poem.typed[index].pin
+    }
+  }
+
+  @check()
+}
+
+fn Game.check(self) {
+  expect @work.poem.typed.map(typed => (typed.glyph.text, typed.pin))
+    == @poem.map(seen => (seen.text, seen.pin))
+  @check_letters(@showing_in_text())
+  @check_offers()
+}
+
+// Which of the page's characters the saved text has. Every other one has a bar as wide as it is.
+fn Game.showing_in_text(self) -> List<Bool> {
+  text = blackout.text(@work)
+  var at = 0, showing = List<Bool>()
+  for seen in @page {
+    is_covered = seen.has_ink() and text[at..].starts_with("█")
+    expected = if is_covered { "█".repeat(seen.width) } else { copy seen.text }
+    expect text[at..].starts_with(expected)
+    at += expected.size
+    showing.push(seen.has_ink() and not is_covered)
+  }
+
+  expect at == text.size
+  showing
+}
+
+fn Game.check_letters(self, showing: [Bool]) {
+  (letters, count) = (letters_of(@poem), placeable_count(@page, @poem))
+  marked = @work.stuck_at()
+  expect marked.map(index => letters_of(@poem[..index]).size)
+    == if count < letters.size { some(count) } else { none }
+  if marked is some(index) { expect @poem[index].is_letter }
+
+  // The letters that show pair off with the poem's, and each takes the marks that follow them both.
+  on_page = letter_indexes(@page)
+  var places = List.filled_by(on_page.size, place => place).filter(place => showing[on_page[place]])
+  var expected = List.filled(@page.size, false)
+  for letter, index in letter_indexes(@poem) {
+    if letter >= count and @poem[index].pin is none { continue }
+    expect not places.is_empty()
+    place = places.remove(0)
+    expect @poem[index].key == @page[on_page[place]].key and (@poem[index].pin else place) == place
+    for offset, seen in @poem[index..] {
+      if offset > 0 and (seen.is_letter or not seen.has_ink()) { break }
+      if @page.get(on_page[place] + offset)?.key != seen.key { break }
+      expected[on_page[place] + offset] = true
+    }
+  }
+
+  expect showing == expected
+}
+
+fn Game.check_offers(self) {
+  offers = vocabulary.remaining(@work, 99).map(word => " {word} ")
+    + vocabulary.completions(@work, 99).map(completion => completion.rest)
+  for offer in offers {
+    var tried = copy @work
+    tried.apply(:insert(offer))
+    expect tried.places.size == @work.places.size + letters_of(seen_in(offer)).size
   }
 }
 
 test "the rules hold whatever the writer does" (prose: [Piece; 40], turns: [(Piece, Step); 16]) {
-  source = prose.map(piece => piece.text).join("") + "."
-  var work = erasure_of(source, "")
-  for (piece, other) in turns {
-    for step in [Step.insert(piece), other] {
-      take_step(edit work, step)
-      check_page(source, work)
-      check_offers(work)
-    }
+  var game = Game.new(prose.map(piece => piece.text).join(""))
+  for (piece, step) in turns {
+    game.type_text(piece.text)
+    game.take_step(step)
   }
+}
+
+test "they hold for odd letters, and on a page that's wrapped" (
+  prose: [(Odd, Piece); 36],
+  is_one_paragraph: Bool,
+  turns: [(Odd, Step); 10],
+) {
+  text = prose.map(((odd, piece)) => odd.text + piece.text).join("")
+  var game =
+    Game.new(if is_one_paragraph { "{text.replace("\n", " ")} {"c".repeat(30)}" } else { text })
+  for (odd, step) in turns {
+    game.type_text(odd.text)
+    game.take_step(step)
+  }
+}
+
+// Random play seldom gets an accent right beside a pin.
+test "they hold whatever is typed beside a pinned letter" {
+  var game = Game.new("a eи海ﬁ й eИ海fi eи\u{306}海fi a")
+  game.type_text("eи海fi")
+  game.take_step(each(:toggle_pin, :move_word(:later)))
+  expect game.poem.all(seen => seen.pin is not none)
+
+  for _ in 0..each(0..=5) { game.take_step(:move_caret(:left)) }
+  game.type_text(each(Odd.all).text)
+  game.take_step(:delete(:left))
 }

@@ -1,0 +1,85 @@
+// A slow, plain account of the page and the poem, for random play to be checked against. It shares
+// no code with the program, and knows only the few characters that play uses.
+
+// One character as a reader counts them. `key` is what it matches, and `pin` is only for the poem.
+pub data Seen { text: Text, key: Text, width: Size, is_letter: Bool, pin: Size? = none }
+
+pub fn Seen.has_ink(self) -> Bool { @text is not " " | "\n" }
+
+table plain_form(char: Char) -> Char {
+  'B'        => 'b'
+  'É' or 'é' => 'e'
+  'ſ'        => 's'
+  'И'        => 'и'
+  '’'        => '\''
+  else       => char
+}
+
+fn seen_as(char: Char) -> Seen {
+  key = plain_form(char)
+  Seen {
+    text: "{char}",
+    key: if char == 'й' { "и\u{306}" } else { "{key}" },
+    width: if char == '\n' { 0 } else if char is '海' | '。' { 2 } else { 1 },
+    is_letter: key is 'a'..='z' | 'и' | 'й' | '海',
+  }
+}
+
+// Reads text that comes straight after `before`.
+pub fn read_on(edit before: List<Seen>, text: Str) {
+  var is_after_tab = false
+  for char in text.chars {
+    match char {
+      '\u{ad}' => continue
+      '\u{306}' => if not is_after_tab { add_breve(edit before) } else { continue }
+      'ﬁ' => before.extend([seen_as('f'), seen_as('i')])
+      '\t' => {
+        line_start = before.find_last_where(seen => seen.text == "\n") else 0
+        before.grow_by(8 - before[line_start..].sum(seen => seen.width) % 8, seen_as(' '))
+      }
+      else => before.push(seen_as(char))
+    }
+
+    is_after_tab = char == '\t'
+  }
+}
+
+// On anything but a to z, an accent makes a different character, which no pin was put on.
+fn add_breve(edit before: List<Seen>) {
+  if before.is_empty() or before[before.size - 1].text == "\n" { return }
+  edit last = before[before.size - 1]
+  last.text.add("\u{306}")
+  if last.key[0].is_letter() { return }
+  last.key = if last.is_letter { "{last.key}\u{306}" } else { last.text }
+  last.pin = none
+}
+
+pub fn seen_in(text: Str) -> List<Seen> {
+  var all = List<Seen>()
+  read_on(edit all, text)
+  all
+}
+
+pub fn letters_of(all: [Seen]) -> List<Seen> { all.filter(seen => seen.is_letter) }
+
+pub fn letter_indexes(all: [Seen]) -> List<Int> {
+  List.filled_by(all.size, index => Int(index)).filter(index => all[index].is_letter)
+}
+
+// Keeps every place that each letter could have, and counts the letters until there's none.
+pub fn placeable_count(page: [Seen], poem: [Seen]) -> Size {
+  (source, letters) = (letters_of(page), letters_of(poem))
+  var reachable: List<Int> = [-1]
+  for index, letter in letters {
+    reachable = List.filled_by(source.size, place => Int(place)).filter(place => {
+      source[place].key == letter.key
+        and reachable.any(before => before < place)
+        and (letter.pin else place) == place
+        and letters[index + 1..].all(later => place < (later.pin else source.size))
+    })
+
+    if reachable.is_empty() { return index }
+  }
+
+  letters.size
+}
