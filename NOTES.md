@@ -25,7 +25,8 @@
 - My punctuation shows on the page only where the page has the same mark right after that letter.
 - An apostrophe between letters is inside a word, and a hyphen ends one.
 - The page keeps its lines, and a narrow terminal scrolls it. But if any line is over 100 columns,
-  the page is wrapped at 72, once, as it's loaded.
+  the page is wrapped at 72, once, as it's loaded. That's on the screen and in the picture: the
+  saved text keeps the source's own lines.
 - In the page and the poem, tabs become spaces, ligatures such as ﬁ are spelled out, and invisible
   characters are dropped. One that's attached to a letter, such as a joiner, stays with it but
   doesn't affect what it matches. A page with no letters is refused.

@@ -83,3 +83,31 @@ pub fn placeable_count(page: [Seen], poem: [Seen]) -> Size {
 
   letters.size
 }
+
+// Each character's row and column. If any line is over 100 columns, all are wrapped at 72.
+pub fn layout(page: [Seen]) -> List<(Int, Int)> {
+  as_written = wrapped(page, Int.max_value())
+  for index, (_, column) in as_written {
+    if page[index].has_ink() and column + page[index].width > 100 { return wrapped(page, 72) }
+  }
+
+  as_written
+}
+
+fn wrapped(page: [Seen], max_width: Int) -> List<(Int, Int)> {
+  var positions = List<(Int, Int)>(), row = 0, column = 0
+  for index, seen in page {
+    if seen.has_ink() and column > 0 {
+      // A word that won't fit goes on the next row, and one that's longer than a row is cut.
+      rest = page[index..]
+      word = rest[..rest.find_where(later => not later.has_ink()) else rest.size]
+      needed = if page[index - 1].has_ink() { seen.width } else { word.sum(one => one.width) }
+      if column + needed > max_width { (row, column) = (row + 1, 0) }
+    }
+
+    positions.push((row, column))
+    (row, column) = if seen.text == "\n" { (row + 1, 0) } else { (row, column + seen.width) }
+  }
+
+  positions
+}

@@ -1,11 +1,17 @@
 // Plays at random, and checks the rules in NOTES.md after every step, against model.tests.
+import system { FakeDisk }
+import ./app { App }
 import ./blackout
 import ./choosing { Direction }
 import ./erasure { Erasure }
-import ./examples { erasure_of }
 import ./model { Seen, letter_indexes, letters_of, placeable_count, read_on, seen_in }
+import ./page { Page }
 import ./poem { Motion }
+import ./sights
+import ./view { State }
 import ./vocabulary
+
+with Fs, Disk, FileInfo, FileControl = FakeDisk.new()
 
 // Few letters, so that words repeat and compete for them.
 table Piece  | text: Str {
@@ -38,52 +44,63 @@ table Odd     | text: Str {
   line        | "\n"
 }
 
+// A terminal's size, and how far the page is scrolled by hand, in columns and rows.
+table Sight | size: (Int, Int) | scroll: (Int, Int) {
+  usual     | (80, 24)         | (0, 0)
+  wide      | (140, 12)        | (0, 0)
+  narrow    | (31, 14)         | (0, 0)
+  scrolled  | (30, 13)         | (7, 1)
+  at_end    | (40, 14)         | (99, 99)
+}
+
 type Step = insert(Piece) | delete(Motion) | move_caret(Motion) | toggle_pin | move_word(Direction)
 
-// The program's work, beside what the model says that the page and the poem are.
-data Game { work: Erasure, page: List<Seen>, poem: List<Seen> = [] }
+// The program's state, beside what the model says that the page and the poem are.
+data Game { state: State, page: List<Seen>, poem: List<Seen> = [] }
 
 fn Game.new(prose: Str) -> Game {
   source = "{prose}."
-  Game { work: erasure_of(source, ""), page: seen_in(source) }
+  Game { state: State { app: App.new(Page.new(source), "poems") }, page: seen_in(source) }
 }
 
+fn Game.work(self) -> read Erasure { @state.app.work }
+
 fn Game.type_text(edit self, text: Str) {
-  after_caret = @poem.split_off(@work.poem.caret)
-  @work.apply(:insert(text))
+  after_caret = @poem.split_off(@work().poem.caret)
+  @state.app.act(:write(:insert(text)))
   if text == "\t" {
     // No rule says how many spaces a tab in the poem becomes.
-    spaces = @work.poem.caret - @poem.size
+    spaces = @work().poem.caret - @poem.size
     expect 1 <= spaces <= 8
     read_on(edit @poem, " ".repeat(spaces))
   } else {
     read_on(edit @poem, text)
   }
 
-  expect @work.poem.caret == @poem.size
+  expect @work().poem.caret == @poem.size
   @poem.append(after_caret)
   @check()
 }
 
 fn Game.take_step(edit self, step: Step) {
-  before = @work
+  before = copy @work()
   match step {
     :insert(piece) => return @type_text(piece.text)
     :delete(motion) => {
-      @work.apply(:delete(motion))
-      caret = @work.poem.caret
-      @poem.remove_range(caret, caret + @poem.size - @work.poem.typed.size)
+      @state.app.act(:write(:delete(motion)))
+      caret = @work().poem.caret
+      @poem.remove_range(caret, caret + @poem.size - @work().poem.typed.size)
     }
-    :move_caret(motion) => @work.move_caret(motion)
-    :toggle_pin => _ = @work.toggle_pin() catch erasure.Refusal(_) {}
-    :move_word(direction) => @work.move_word(direction) catch erasure.Refusal(_) {}
+    :move_caret(motion) => @state.app.act(:move_caret(motion))
+    :toggle_pin => @state.app.act(:toggle_pin)
+    :move_word(direction) => @state.app.act(:move_word(direction))
   }
 
   // Pinning and moving change only their own word's pins, and never cost the poem a letter.
   if step is :toggle_pin | :move_word(_) and before.poem.word_at_caret() is some(word) {
-    expect @work.places.size >= before.places.size
+    expect @work().places.size >= before.places.size
     for index in word.glyphs.start..word.glyphs.end {
-      @poem[index].pin = @work.poem.typed[index].pin
+      @poem[index].pin = @work().poem.typed[index].pin
     }
   }
 
@@ -91,15 +108,17 @@ fn Game.take_step(edit self, step: Step) {
 }
 
 fn Game.check(self) {
-  expect @work.poem.typed.map(typed => (typed.glyph.text, typed.pin))
+  expect @work().poem.typed.map(typed => (typed.glyph.text, typed.pin))
     == @poem.map(seen => (seen.text, seen.pin))
-  @check_letters(@showing_in_text())
+  showing = @showing_in_text()
+  @check_letters(showing)
+  sights.check_picture(@work(), @page, showing)
   @check_offers()
 }
 
 // Which of the page's characters the saved text has. Every other one has a bar as wide as it is.
 fn Game.showing_in_text(self) -> List<Bool> {
-  text = blackout.text(@work)
+  text = blackout.text(@work())
   var at = 0, showing = List<Bool>()
   for seen in @page {
     is_covered = seen.has_ink() and text[at..].starts_with("█")
@@ -115,7 +134,7 @@ fn Game.showing_in_text(self) -> List<Bool> {
 
 fn Game.check_letters(self, showing: [Bool]) {
   (letters, count) = (letters_of(@poem), placeable_count(@page, @poem))
-  marked = @work.stuck_at()
+  marked = @work().stuck_at()
   expect marked.map(index => letters_of(@poem[..index]).size)
     == if count < letters.size { some(count) } else { none }
   if marked is some(index) { expect @poem[index].is_letter }
@@ -139,13 +158,36 @@ fn Game.check_letters(self, showing: [Bool]) {
   expect showing == expected
 }
 
+// Looks at the screen in each of its three looks, after scrolling by hand if `scroll` isn't 0.
+fn Game.check_screen(self, size: (Int, Int), scroll: (Int, Int) = (0, 0)) {
+  var state = copy @state
+  if scroll != (0, 0) { state.viewport.scroll(scroll.0, scroll.1) }
+
+  // At first, the marker stops at the last letter that's placed before the caret.
+  (showing, count) = (@showing_in_text(), placeable_count(@page, @poem))
+  passed = min(letters_of(@poem[..@work().poem.caret]).size, count)
+  at_caret = letter_indexes(@page).filter(index => showing[index])[..passed].last() else 0
+  for covered in [at_caret, @page.size, 0] {
+    frame = sights.render(edit state, size)
+    sights.check_screen(frame, state, @page, showing, covered)
+    state.app.act(:change_look)
+  }
+}
+
+fn Game.check_mark_on_screen(self) {
+  var state = copy @state
+  count = placeable_count(@page, @poem)
+  marks = sights.marks_on(sights.render(edit state, (150, 50)))
+  expect marks == letters_of(@poem)[count..].first_items(1).map(seen => (count, seen.text))
+}
+
 fn Game.check_offers(self) {
-  offers = vocabulary.remaining(@work, 99).map(word => " {word} ")
-    + vocabulary.completions(@work, 99).map(completion => completion.rest)
+  offers = vocabulary.remaining(@work(), 99).map(word => " {word} ")
+    + vocabulary.completions(@work(), 99).map(completion => completion.rest)
   for offer in offers {
-    var tried = copy @work
+    var tried = copy @work()
     tried.apply(:insert(offer))
-    expect tried.places.size == @work.places.size + letters_of(seen_in(offer)).size
+    expect tried.places.size == @work().places.size + letters_of(seen_in(offer)).size
   }
 }
 
@@ -155,20 +197,26 @@ test "the rules hold whatever the writer does" (prose: [Piece; 40], turns: [(Pie
     game.type_text(piece.text)
     game.take_step(step)
   }
+
+  game.check_screen((80, 24))
+  game.check_mark_on_screen()
 }
 
 test "they hold for odd letters, and on a page that's wrapped" (
   prose: [(Odd, Piece); 36],
   is_one_paragraph: Bool,
-  turns: [(Odd, Step); 10],
+  turns: [(Odd, Step, Sight); 10],
 ) {
   text = prose.map(((odd, piece)) => odd.text + piece.text).join("")
   var game =
     Game.new(if is_one_paragraph { "{text.replace("\n", " ")} {"c".repeat(30)}" } else { text })
-  for (odd, step) in turns {
+  for (odd, step, sight) in turns {
     game.type_text(odd.text)
     game.take_step(step)
+    game.check_screen(sight.size, sight.scroll)
   }
+
+  game.check_mark_on_screen()
 }
 
 // Random play seldom gets an accent right beside a pin.
