@@ -3,7 +3,7 @@ import ./choosing { Direction }
 import ./glyphs { Span, Word }
 import ./page { Page }
 import ./placing { Wanted, is_longest_placement }
-import ./poem { Edit, Motion, Poem, Typed }
+import ./poem { Edit, Motion, Poem, Typed, letters_in }
 
 // `places` has one for each of the poem's letters, up to the first that can't be placed.
 pub type Erasure {
@@ -15,6 +15,15 @@ pub type Erasure {
   claim is_longest_placement(@source.letters, wanted(@source.value, @poem.typed), @places)
 
 fn wanted(source: Page, typed: [Typed]) -> List<Wanted> {
+  // The search is asked for each letter of the poem, with its pin, wherever the page has that
+  // letter.
+  claim result.size == letters_in(typed).size
+  claim every index, letter in letters_in(typed) {
+    result[index].pin == letter.pin and every place, code in source.letters {
+      (code == result[index].letter) == source.has_at(place, letter.glyph)
+    }
+  }
+
   typed
     .filter(one => one.glyph.kind is :letter)
     .map(one => Wanted { letter: source.code(one.glyph), pin: one.pin })
@@ -38,8 +47,18 @@ pub fn Erasure.move_caret(edit self, motion: Motion) { @poem.move_caret(motion) 
 
 // The index in `poem.typed` of the first letter that can't be placed.
 pub fn Erasure.stuck_at(self) -> Size? {
+  // There's a mark unless every letter has a place, and it's on the first that hasn't.
+  claim (result is none) == (@places.size == letters_in(@poem.typed).size)
+  claim if result is some(index) {
+    index < @poem.typed.size
+      and @poem.typed[index].glyph.kind is :letter
+      and letters_in(@poem.typed[..index]).size == @places.size
+  }
+
   var letter = 0
   for index, typed in @poem.typed {
+    invariant letter == letters_in(@poem.typed[..index]).size and letter <= @places.size
+
     if typed.glyph.kind is not :letter { continue }
     if letter == @places.size { return index }
     letter += 1

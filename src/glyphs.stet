@@ -18,6 +18,15 @@ pub fn Span.has(self, index: Int) -> Bool { @start <= index < @end }
 
 pub fn Glyph.has_ink(self) -> Bool { @kind is :letter | :mark }
 
+pub spec fn letter_count(glyphs: [Glyph]) -> Int { glyphs.count(glyph => glyph.kind is :letter) }
+
+// The glyph at `index` is a letter, and has `number` letters before it.
+pub spec fn is_nth_letter(glyphs: [Glyph], number: Int, index: Int) -> Bool {
+  0 <= index < glyphs.size
+    and glyphs[index].kind is :letter
+    and letter_count(glyphs[..index]) == number
+}
+
 const tab_width = 8
 
 // Tabs become spaces and printers' ligatures are spelled out. Control characters and anything else
@@ -129,12 +138,30 @@ fn continues_word(before: [Glyph]) -> Bool {
   }
 }
 
+// The spans follow each other from 0 to `size`, with no gap.
+pub spec fn divides(spans: [Span], size: Int) -> Bool {
+  end_of(spans, spans.size) == size and every index, span in spans {
+    span.start == end_of(spans, index) and span.start <= span.end <= size
+  }
+}
+
+// Where the first `count` spans end.
+pub spec fn end_of(spans: [Span], count: Int) -> Int {
+  if 0 < count <= spans.size { spans[count - 1].end } else { 0 }
+}
+
 // Breaks the glyphs into rows, at each line break and wherever ink would pass `max_width`. A row
 // keeps the spaces and the line break that end it, so every glyph is in exactly one row.
 pub fn rows(glyphs: [Glyph], max_width: Int) -> List<Span> {
+  claim divides(result, glyphs.size)
+
   var found = List<Span>(), start = 0, after_space = 0, column = 0
   for index, glyph in glyphs {
+    invariant divides(found, start) and start <= index and after_space <= index
+
     while glyph.has_ink() and column + glyph.width > max_width and start < index {
+      invariant divides(found, start) and start <= index
+
       end = if after_space > start { after_space } else { index }
       found.push(Span { start, end })
       (start, column) = (end, width(glyphs[end..index]))

@@ -1,6 +1,6 @@
 // The source page. It's laid out once, when it's loaded, so nothing that's typed and no size of
 // terminal can move a letter. A *place* is a letter's index in reading order.
-import ./glyphs { Glyph, Span, Word }
+import ./glyphs { Glyph, Span, Word, divides, end_of, is_nth_letter, letter_count }
 
 // A page with a longer line than this is taken to have a paragraph on each line, and is wrapped.
 const max_line_width = 100
@@ -15,18 +15,50 @@ pub type Page {
   pub readonly rows: List<Span>,
   pub readonly width: Size,
   pub readonly words: List<Word>,
-  pub readonly letters: List<Int> = [],
-  pub readonly spots: List<Spot> = [],
-  alphabet: Map<Text, Int> = Map(),
+  pub readonly letters: List<Int>,
+  pub readonly spots: List<Spot>,
+  alphabet: Map<Text, Int>,
+}
+  // Every letter of the page has a place, in reading order, and nothing else has one.
+  claim @spots.size == letter_count(@glyphs) and are_letters(@spots, @glyphs)
+  claim are_in_order(@spots, @words.size, @rows.size)
+  claim are_coded(@letters, @spots, @glyphs, @alphabet)
+
+spec fn are_letters(spots: [Spot], all: [Glyph]) -> Bool {
+  every place, spot in spots { is_nth_letter(all, place, spot.glyph) }
+}
+
+spec fn are_in_order(spots: [Spot], word_count: Int, row_count: Int) -> Bool {
+  (every spot in spots { spot.word < word_count and spot.row < row_count })
+    and every later in 0..spots.size {
+      every earlier in 0..later {
+        spots[earlier].glyph < spots[later].glyph
+          and spots[earlier].word <= spots[later].word
+          and spots[earlier].row <= spots[later].row
+      }
+    }
+}
+
+// Each letter has its key's code, and no two keys share one.
+spec fn are_coded(letters: [Int], spots: [Spot], all: [Glyph], alphabet: Map<Text, Int>) -> Bool {
+  letters.size == spots.size
+    and (every place, spot in spots {
+      spot.glyph < all.size and alphabet.get(all[spot.glyph].key) == letters[place]
+    })
+    and every key, code in alphabet {
+      code < alphabet.size
+        and every other, its_code in alphabet { its_code != code or other == key }
+    }
 }
 
 pub fn Page.new(text: Str) -> Page {
   all = glyphs.split(text.trim_end())
   lines = glyphs.rows(all, Int.max_value())
   rows = if widest(all, lines) > max_line_width { glyphs.rows(all, paragraph_width) } else { lines }
-  var page = Page { width: widest(all, rows), words: glyphs.words(all), glyphs: all, rows }
-  page.index_letters()
-  page
+  words = glyphs.words(all)
+  spots = spots_in(all, rows, words)
+  (letters, alphabet) = encode(spots, all)
+  Page { width: widest(all, rows), glyphs: all, rows, words, letters, spots, alphabet }
 }
 
 fn widest(all: [Glyph], rows: [Span]) -> Int {
@@ -38,25 +70,60 @@ fn ink_width(line: [Glyph]) -> Int {
   glyphs.width(line[..last + 1])
 }
 
-fn Page.index_letters(edit self) {
-  var word = 0
-  for row, span in @rows {
+fn spots_in(all: [Glyph], rows: [Span], words: [Word]) -> List<Spot> {
+  proved require divides(rows, all.size)
+
+  claim result.size == letter_count(all) and are_letters(result, all)
+  claim are_in_order(result, words.size, rows.size)
+
+  var spots = List<Spot>(), word = 0
+  for row, span in rows {
+    invariant spots.size == letter_count(all[..end_of(rows, row)]) and are_letters(spots, all)
+    invariant are_in_order(spots, words.size, row)
+    invariant every spot in spots { spot.glyph < end_of(rows, row) and spot.word <= word }
+
     var column = 0
     for index in span.start..span.end {
-      glyph = @glyphs[index]
-      if glyph.kind is :letter {
-        if not @words[word].glyphs.has(index) { word += 1 }
-        next_code = @alphabet.size
-        @letters.push(@alphabet.get_or_insert(glyph.key, next_code))
-        @spots.push(Spot { glyph: index, word, row, column })
+      invariant spots.size == letter_count(all[..index]) and are_letters(spots, all)
+      invariant are_in_order(spots, words.size, row + 1)
+      invariant every spot in spots { spot.glyph < index and spot.word <= word }
+
+      if all[index].kind is :letter {
+        while not words[word].glyphs.has(index) { word += 1 }
+        spots.push(Spot { glyph: index, word, row, column })
       }
 
-      column += glyph.width
+      column += all[index].width
     }
   }
+
+  spots
+}
+
+fn encode(spots: [Spot], all: [Glyph]) -> (List<Int>, Map<Text, Int>) {
+  claim are_coded(result.0, spots, all, result.1)
+
+  var letters = List<Int>(), alphabet = Map<Text, Int>()
+  for place, spot in spots {
+    invariant are_coded(letters, spots[..place], all, alphabet)
+
+    next_code = alphabet.size
+    letters.push(alphabet.get_or_insert(all[spot.glyph].key, next_code))
+  }
+
+  (letters, alphabet)
+}
+
+// The page has a letter with this glyph's key at `place`.
+pub spec fn Page.has_at(self, place: Int, letter: Glyph) -> Bool {
+  0 <= place < @spots.size and @glyphs[@spots[place].glyph].key == letter.key
 }
 
 // A letter that isn't on the page gets a code that matches none of the page's.
-pub fn Page.code(self, letter: Glyph) -> Int { @alphabet.get(letter.key) else @alphabet.size }
+pub fn Page.code(self, letter: Glyph) -> Int {
+  claim every place, code in @letters { (code == result) == @has_at(place, letter) }
+
+  @alphabet.get(letter.key) else @alphabet.size
+}
 
 pub fn Page.word_at(self, place: Size) -> Word { @words[@spots[place].word] }

@@ -5,6 +5,8 @@ import ./glyphs { Glyph, Span, Word }
 // `pin` is the place on the page that a letter is held at.
 pub data Typed { glyph: Glyph, pin: Size? = none }
 
+pub spec fn letters_in(typed: [Typed]) -> [Typed] { typed.filter(one => one.glyph.kind is :letter) }
+
 pub type Poem { pub readonly typed: List<Typed> = [], pub readonly caret: Size = 0 }
 
 pub type Motion = left | right | word_left | word_right | line_start | line_end | up | down
