@@ -2,9 +2,9 @@
 // those, it weighs how scattered the pieces are against how much of the page is used up.
 //
 // The choice is made afresh for the whole poem, which is how a new word shifts earlier ones.
-import ./glyphs { Span }
+import ./glyphs { Span, end_of }
 import ./page { Page }
-import ./placing { Wanted, is_longest_placement }
+import ./placing { Wanted, is_longest_placement, rises, rises_by_steps, spans_its_size, spells }
 
 // Each of these is how many letters further down the page it's worth going to avoid a blemish.
 const per_skipped_letter = 12
@@ -15,9 +15,17 @@ const for_touching_previous_word = 400  // The two would read as one word.
 
 // `words` are the poem's words, as consecutive spans of its letters.
 pub fn find(source: Page, poem: [Wanted], words: [Span]) -> List<Size> {
+  proved require are_consecutive(words)
+
   claim is_longest_placement(source.letters, poem, result)
+  claim never panics
+  claim terminates
 
   placing.settle(source.letters, poem, propose(source, poem, words))
+}
+
+pub spec fn are_consecutive(words: [Span]) -> Bool {
+  every index, word in words { word.start == end_of(words, index) and word.start < word.end }
 }
 
 data Cost { pieced_words: Int = 0, blemishes: Int = 0 }
@@ -27,15 +35,63 @@ Cost is Ordered
 // `places` are that word's, and `previous` is the path that it extends in the word before's list.
 data Path { end: Size = 0, cost: Cost = Cost {}, places: List<Size> = [], previous: Size = 0 }
 
+// There's a path, they're in the order of their ends, and none ends after `limit`.
+spec fn are_paths(source: Page, paths: [Path], limit: Int) -> Bool {
+  paths.size > 0 and every index, path in paths {
+    path.end <= limit
+      and is_in_budget(source, path.cost, path.end)
+      and (index == 0 or paths[index - 1].end <= path.end)
+  }
+}
+
+// Each path spells the word, and extends one of the `count` before it.
+spec fn all_spell(source: Page, word: [Wanted], paths: [Path], count: Int) -> Bool {
+  every path in paths {
+    spells(source.letters, word, path.places) and path.previous < count
+  }
+}
+
+// A cost is limited by how much of the page has been used, which is why it can't overflow.
+spec fn is_in_budget(source: Page, cost: Cost, end: Int) -> Bool {
+  0 <= cost.pieced_words <= end and 0 <= cost.blemishes <= budget(source, end)
+}
+
+spec fn budget(source: Page, end: Int) -> Int {
+  if not 0 < end <= source.spots.size { return 0 }
+  end * (per_skipped_letter + for_starting_mid_word + for_touching_previous_word)
+    + source.spots[end - 1].word * per_word_crossed
+    + source.spots[end - 1].row * per_row_crossed
+}
+
 fn propose(source: Page, poem: [Wanted], words: [Span]) -> List<Size> {
-  count = placing.earliest(source.letters, poem).size
-  latest = placing.latest(source.letters, poem, count)
-  spans =
-    words.filter(word => word.start < count).map(word => Span { ..word, end: min(word.end, count) })
+  proved require are_consecutive(words)
+
+  claim never panics
+  claim terminates
+
+  latest = placing.latest(source.letters, poem, placing.earliest(source.letters, poem))
+  proof rises_by_steps(latest)
+  begun = words[..words.find_where(word => word.start >= latest.size) else words.size]
+  spans = begun.map(word => Span { ..word, end: min(word.end, latest.size) })
+  prove every index, span in spans {
+    span.start < span.end <= latest.size and span.start == end_of(spans, index)
+  }
 
   var stages: List<List<Path>> = [[Path {}]]
   for index, span in spans {
-    stages.push(extend(source, stages[index], poem[span.start..span.end], latest[span.start]))
+    invariant stages.size == index + 1
+    invariant are_paths(
+      source,
+      stages[index],
+      latest.get(end_of(spans, index)) else source.letters.size,
+    )
+    invariant every at in 0..index {
+      all_spell(source, poem[spans[at].start..spans[at].end], stages[at + 1], stages[at].size)
+    }
+
+    stages.push(
+      extend(source, stages[index], poem[span.start..span.end], latest[span.start..span.end])
+    )
   }
 
   var chosen = stages[spans.size].find_min_by(
@@ -43,6 +99,8 @@ fn propose(source: Page, poem: [Wanted], words: [Span]) -> List<Size> {
   ) else panic("letters that can be placed have a path")
   var spelled = List<List<Size>>()
   for index, span in reverse spans {
+    invariant 0 <= chosen < stages[index].size
+
     path = stages[index + 1][chosen]
     spelled.push(in_longest_runs(source, poem[span.start..span.end], path.places))
     chosen = path.previous
@@ -51,11 +109,25 @@ fn propose(source: Page, poem: [Wanted], words: [Span]) -> List<Size> {
   spelled.reversed().flat_map(places => places)
 }
 
-// Adds a word to the paths. One that ends later is worth keeping only if it's cheaper, so a list of
-// paths is short, with rising ends and falling costs.
-fn extend(source: Page, paths: [Path], word: [Wanted], last_start: Size) -> List<Path> {
-  var extended = List<Path>()
-  each_spelling(source, word, Span { start: paths[0].end, end: last_start + 1 }, places => {
+// Adds a word to the paths, at `last` or before. One that ends later is worth keeping only if it's
+// cheaper, so a list of paths is short, with rising ends and falling costs.
+fn extend(source: Page, paths: [Path], word: [Wanted], last: [Size]) -> List<Path> {
+  proved require word.size > 0 and spells(source.letters, word, last)
+  proved require are_paths(source, paths, last[0])
+
+  claim are_paths(source, result, last[word.size - 1] + 1)
+  claim all_spell(source, word, result, paths.size)
+  claim never panics
+  claim terminates
+
+  var extended = List<Path>(), places = List<Size>()
+  while next_spelling(source.letters, word, paths[0].end, last, edit places) {
+    invariant extended.is_empty() == places.is_empty()
+    invariant places.is_empty() or is_between(source.letters, word, paths[0].end, last, places)
+    invariant places.is_empty() or are_paths(source, extended, places[word.size - 1] + 1)
+    invariant all_spell(source, word, extended, paths.size)
+    decreases last[0] - (places.first() else -1)
+
     (previous, so_far) = best_lead_in(source, paths, places[0])
     cost = Cost {
       pieced_words: so_far.pieced_words + if is_whole(source, places) { 0 } else { 1 },
@@ -63,16 +135,25 @@ fn extend(source: Page, paths: [Path], word: [Wanted], last_start: Size) -> List
     }
 
     end = places[places.size - 1] + 1
-    if extended.last() is some(best) and best.cost <= cost { return }
+    prove is_in_budget(source, cost, end)
+    if extended.last() is some(best) and best.cost <= cost { continue }
     if extended.last()?.end == end { _ = extended.pop() }
     extended.push(Path { end, cost, places, previous })
-  })
+  }
 
   extended
 }
 
 // Which path a word that begins at `start` should follow, and what that costs.
 fn best_lead_in(source: Page, paths: [Path], start: Size) -> (Size, Cost) {
+  proved require are_paths(source, paths, source.letters.size)
+  proved require paths[0].end <= start < source.letters.size
+
+  claim result.0 < paths.size and 0 <= result.1.pieced_words <= start
+  claim 0 <= result.1.blemishes <= budget(source, start) + for_touching_previous_word
+  claim never panics
+  claim terminates
+
   last = paths.partition_point(path => path.end <= start) - 1
   cost = paths[last].cost
   if paths[last].end < start or starts_word(source, start) { return (last, cost) }
@@ -92,19 +173,27 @@ pub type Direction = earlier | later
 pub fn alternative(
   source: Page,
   word: [Wanted],
-  starts: Span,
+  from: Size,
+  last: [Size],
   current: [Size],
   direction: Direction,
 ) -> List<Size>? {
-  var options = List<List<Size>>()
-  each_spelling(source, word, starts, places => {
+  proved require current.size == word.size > 0 and spells(source.letters, word, last)
+
+  claim if result is some(places) { is_between(source.letters, word, from, last, places) }
+
+  var options = List<List<Size>>(), spelling = List<Size>()
+  while next_spelling(source.letters, word, from, last, edit spelling) {
+    invariant spelling.is_empty() or is_between(source.letters, word, from, last, spelling)
+    invariant every option in options { is_between(source.letters, word, from, last, option) }
+
     is_that_way = match direction {
-      :earlier => places[places.size - 1] < current[current.size - 1]
-      :later => places[0] > current[0]
+      :earlier => spelling[spelling.size - 1] < current[current.size - 1]
+      :later => spelling[0] > current[0]
     }
 
-    if is_that_way { options.push(places) }
-  })
+    if is_that_way { options.push(spelling) }
+  }
 
   if direction is :earlier { options.reverse() }
   least = try options.map(places => scatter(source, places)).min()
@@ -114,26 +203,68 @@ pub fn alternative(
   in_longest_runs(source, word, options[nearest])
 }
 
-// Visits the tightest spelling of the word from each place in `starts` that has its first letter.
-// The word has to fit on the page from the last of those.
-fn each_spelling(source: Page, word: [Wanted], starts: Span, visit: fn([Size])) {
-  var places: List<Size> = List.filled(word.size, 0), from = starts.start
-  while placing.first_match(source.letters, word[0], from, starts.end) is some(start) {
-    places[0] = start
-    for index in 1..word.size {
-      // From here on the previous spelling still stands, so each letter passes over the page once.
-      if places[index] > places[index - 1] { break }
-      places[index] = placing.first_match(
-        source.letters,
-        word[index],
-        places[index - 1] + 1,
-        source.letters.size,
-      ) else panic("the word fits from each start")
-    }
+// `places` spells the word, starts at `from` or after, and ends no later than `last` does.
+pub spec fn is_between(
+  page: [Int],
+  word: [Wanted],
+  from: Int,
+  last: [Size],
+  places: [Size],
+) -> Bool {
+  last.size == word.size > 0
+    and spells(page, word, places)
+    and from <= places[0]
+    and places[word.size - 1] <= last[word.size - 1]
+}
 
-    visit(places)
-    from = start + 1
+// Steps through the tightest spelling of the word from each place that has its first letter, from
+// `from` up to the spelling `last`. Begin with no `places`. Returns false after the last one.
+fn next_spelling(
+  page: [Int],
+  word: [Wanted],
+  from: Size,
+  last: [Size],
+  edit places: List<Size>,
+) -> Bool {
+  proved require word.size > 0 and spells(page, word, last)
+  proved require places.is_empty() or is_between(page, word, from, last, places)
+
+  claim if result {
+    is_between(page, word, from, last, places) and places[0] <= last[0]
+  } else {
+    places == old places
   }
+
+  claim if (old places).is_empty() {
+    result == (from <= last[0])
+  } else if result {
+    (old places)[0] < places[0] and (old places)[word.size - 1] <= places[word.size - 1]
+  }
+
+  claim never panics
+  claim terminates
+
+  untried = if places.first() is some(start) { start + 1 } else { from }
+  first = placing.first_match(page, word[0], untried, last[0] + 1) else return false
+  places.grow_to(word.size, 0)
+  spec before = places
+  places[0] = first
+  for index in 1..word.size {
+    invariant places.size == word.size
+      and places[0] == first
+      and places[index - 1] <= last[index - 1]
+    invariant spells(page, word[..index], places[..index])
+      and before[index - 1] <= places[index - 1]
+    invariant every at in index..word.size { places[at] == before[at] }
+
+    // From here on the previous spelling still stands, so each letter passes over the page once.
+    if places[index] > places[index - 1] { break }
+    prove word[index].matches(page, last[index])
+    places[index] = placing.first_match(page, word[index], places[index - 1] + 1, page.size)
+      else panic("the word fits from each start")
+  }
+
+  true
 }
 
 // Whether these places, which rise, are exactly one word of the page.
@@ -144,6 +275,15 @@ fn is_whole(source: Page, places: [Size]) -> Bool {
 
 // How far a spelling is from being the start of one word of the page, at which it's 0.
 fn scatter(source: Page, places: [Size]) -> Int {
+  claim if places.size > 0 and rises(places) and places[places.size - 1] < source.spots.size {
+    0
+      <= result
+      <= budget(source, places[places.size - 1] + 1)
+        - budget(source, places[0])
+        - for_touching_previous_word
+  }
+
+  proof if rises(places) { spans_its_size(places) }
   (first, last) = (places[0], places[places.size - 1])
   (last + 1 - first - places.size) * per_skipped_letter
     + (source.spots[last].word - source.spots[first].word) * per_word_crossed
@@ -156,10 +296,21 @@ fn starts_word(source: Page, place: Size) -> Bool { source.word_at(place).letter
 // Between the same first and last letters, gathering some of the rest at the end may leave longer
 // runs, which are easier to read.
 fn in_longest_runs(source: Page, word: [Wanted], places: [Size]) -> List<Size> {
+  proved require word.size > 0 and spells(source.letters, word, places)
+
+  claim spells(source.letters, word, result)
+  claim result[0] == places[0] and result[word.size - 1] == places[word.size - 1]
+  claim never panics
+  claim terminates
+
   up_to_last = source.letters[..places[places.size - 1] + 1]
-  at_end = placing.latest(up_to_last, word, word.size)
+  at_end = placing.latest(up_to_last, word, places)
+  proof rises_by_steps(at_end)
   var best = copy places
   for split in reverse 1..word.size {
+    invariant spells(source.letters, word, best)
+    invariant best[0] == places[0] and best[word.size - 1] == places[word.size - 1]
+
     if at_end[split] == places[split] { continue }
     gathered = places[..split] + at_end[split..]
     if run_score(gathered) > run_score(best) { best = gathered }
@@ -169,9 +320,13 @@ fn in_longest_runs(source: Page, word: [Wanted], places: [Size]) -> List<Size> {
 }
 
 // Each letter scores as many as come before it in its run.
-fn run_score(places: [Size]) -> Int {
-  var total = 0, run = 0
+fn run_score(places: [Size]) -> i128 {
+  claim never panics
+
+  var total: i128 = 0, run = 0
   for index in 1..places.size {
+    invariant 0 <= run < index and 0 <= total <= index * (1 << 56)
+
     run = if places[index] == places[index - 1] + 1 { run + 1 } else { 0 }
     total += run
   }

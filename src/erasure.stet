@@ -95,7 +95,7 @@ pub fn Erasure.room_for(self, letters: Span) -> Span? {
   if letters.start > @places.size { return none }
   all = wanted(@source.value, @poem.typed)
   next_pin = all[letters.end..].filter_map(one => one.pin).min()
-  next_letter = placing.latest(@source.letters, all, @places.size).get(letters.end)
+  next_letter = placing.latest(@source.letters, all, @places).get(letters.end)
   Span {
     start: place_after(@places[..letters.start]),
     end: next_letter else next_pin else @source.letters.size,
@@ -155,16 +155,16 @@ pub fn Erasure.move_word(edit self, direction: Direction) {
 
   var freed = copy @poem
   freed.unpin(word)
+  proof poem.letters_are_freer(freed.typed, @poem.typed)
   (all, first) = (wanted(@source.value, freed.typed), word.letters.start)
-  starts = Span {
-    start: placing.earliest(@source.letters, all)[first],
-    end: placing.latest(@source.letters, all, @places.size)[first] + 1,
-  }
-
+  from = placing.earliest(@source.letters, all)[first]
+  latest = placing.latest(@source.letters, all, @places)
+  proof placing.rises_by_steps(latest)
   places = choosing.alternative(
     @source.value,
     all[first..word.letters.end],
-    starts,
+    from,
+    latest[first..word.letters.end],
     current,
     direction,
   ) else fail Refusal.no_other_place

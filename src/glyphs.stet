@@ -109,9 +109,26 @@ pub fn width(glyphs: [Glyph]) -> Int { glyphs.sum(glyph => glyph.width) }
 // the start of the text.
 pub data Word { glyphs: Span, letters: Span }
 
+// Each word has some letters, its two spans agree, and it takes up where the last one left off.
+pub spec fn are_words_of(found: [Word], glyphs: [Glyph]) -> Bool {
+  every index, word in found {
+    word.glyphs.start < word.glyphs.end <= glyphs.size
+      and word.letters.start < word.letters.end
+      and word.letters.start == letter_count(glyphs[..word.glyphs.start])
+      and word.letters.end == letter_count(glyphs[..word.glyphs.end])
+      and word.letters.start == if index == 0 { 0 } else { found[index - 1].letters.end }
+  }
+}
+
 pub fn words(glyphs: [Glyph]) -> List<Word> {
+  claim are_words_of(result, glyphs)
+  claim never panics
+
   var found = List<Word>(), letter = 0
   for index, glyph in glyphs {
+    invariant are_words_of(found, glyphs) and letter == letter_count(glyphs[..index])
+    invariant letter == if found.is_empty() { 0 } else { found[found.size - 1].letters.end }
+
     if glyph.kind is not :letter { continue }
     if not continues_word(glyphs[..index]) {
       found.push(Word {

@@ -119,15 +119,64 @@ fn is_allowed(page: [Int], poem: [Wanted], places: [Size]) -> Bool {
   true
 }
 
-// The last place that each of the first `count` letters can have. They have to be placeable.
-pub fn latest(page: [Int], poem: [Wanted], count: Size) -> List<Size> {
+// Takes a placement, and moves each of its letters to the last place that it can have.
+pub fn latest(page: [Int], poem: [Wanted], known: [Size]) -> List<Size> {
+  proved require is_placement(page, poem, known)
+
+  claim result.size == known.size and is_placement(page, poem, result)
+  claim every index, place in known { place <= result[index] }
+  claim never panics
+  claim terminates
+
   limits = ceilings(page, poem)
-  var places = List<Size>(), place: Int = page.size
-  for index in reverse 0..count {
+  var places = copy known, place: Int = page.size
+  for index in reverse 0..known.size {
+    invariant places.size == known.size and is_placement(page, poem, places)
+    invariant every at in 0..known.size { known[at] <= places[at] }
+    invariant place == if index == known.size { page.size } else { places[index] }
+
     place = min(place, limits[index]) - 1
-    while not poem[index].matches(page, place) { place -= 1 }
-    places.push(place)
+    while not poem[index].matches(page, place) {
+      invariant places[index] <= place < limits[index]
+      invariant index + 1 == known.size or place < places[index + 1]
+      decreases place
+
+      place -= 1
+    }
+
+    places[index] = place
   }
 
-  places.reversed()
+  places
+}
+
+// `places` has each letter of the word, in reading order and at its own pin if it has one.
+pub spec fn spells(page: [Int], word: [Wanted], places: [Size]) -> Bool {
+  places.size == word.size and rises(places) and every index, place in places {
+    place < page.size
+      and page[place] == word[index].letter
+      and (word[index].pin else place) == place
+  }
+}
+
+pub spec fn rises(places: [Size]) -> Bool {
+  every later in 0..places.size {
+    every earlier in 0..later { places[earlier] < places[later] }
+  }
+}
+
+pub proof fn rises_by_steps(places: [Size]) {
+  require every index in 1..places.size { places[index - 1] < places[index] }
+
+  claim rises(places)
+
+  if places.size > 0 { rises_by_steps(places[..places.size - 1]) }
+}
+
+pub proof fn spans_its_size(places: [Size]) {
+  require rises(places)
+
+  claim places.size == 0 or places[places.size - 1] + 1 - places[0] >= places.size
+
+  if places.size > 1 { spans_its_size(places[..places.size - 1]) }
 }

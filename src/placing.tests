@@ -25,8 +25,8 @@ test "pins that cross, or miss their letter or the page, stop the poem" {
 }
 
 test "the latest places stay before a pin that the poem doesn't reach" {
-  expect latest(codes("abcabc"), poem_of("ab"), 2) == [3, 4]
-  expect latest(codes("ababcab"), poem_of("abzc", [(3, 4)]), 2) == [2, 3]
+  expect latest(codes("abcabc"), poem_of("ab"), [0, 1]) == [3, 4]
+  expect latest(codes("ababcab"), poem_of("abzc", [(3, 4)]), [0, 1]) == [2, 3]
 }
 
 test "a proposal is taken only if it's right" {

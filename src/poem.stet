@@ -79,7 +79,29 @@ pub fn Poem.pin(edit self, word: Word, places: [Size]) {
   }
 }
 
+// `freed` is `held` with some of its pins taken out.
+pub spec fn is_freer(freed: [Typed], held: [Typed]) -> Bool {
+  freed.size == held.size and every index, one in freed {
+    one.glyph == held[index].glyph and (one.pin is none or one.pin == held[index].pin)
+  }
+}
+
+pub proof fn letters_are_freer(freed: [Typed], held: [Typed]) {
+  require is_freer(freed, held)
+
+  claim is_freer(letters_in(freed), letters_in(held))
+
+  if freed.size > 0 {
+    letters_are_freer(freed[..freed.size - 1], held[..held.size - 1])
+  }
+}
+
 pub fn Poem.unpin(edit self, word: Word) {
+  claim is_freer(@typed, old @typed)
+  claim every index, one in @typed {
+    one.pin == if word.glyphs.has(index) { none } else { (old @typed)[index].pin }
+  }
+
   for edit typed in @typed[word.glyphs.start..word.glyphs.end] { typed.pin = none }
 }
 
