@@ -1,13 +1,19 @@
 // The poem as it's typed, with its caret and its pins. A pin belongs to a letter, so it stays with
 // that letter whatever is typed around it.
-import ./glyphs { Glyph, Span, Word }
+import ./glyphs { Glyph, Span, Word, letter_count }
 
 // `pin` is the place on the page that a letter is held at.
 pub data Typed { glyph: Glyph, pin: Size? = none }
 
 pub spec fn letters_in(typed: [Typed]) -> [Typed] { typed.filter(one => one.glyph.kind is :letter) }
 
+pub spec fn letters_before(typed: [Typed], index: Int) -> Int {
+  if 0 <= index <= typed.size { letters_in(typed[..index]).size } else { 0 }
+}
+
 pub type Poem { pub readonly typed: List<Typed> = [], pub readonly caret: Size = 0 }
+  claim @caret <= @typed.size
+  claim every one in @typed { one.pin is none or one.glyph.kind is :letter }
 
 pub type Motion = left | right | word_left | word_right | line_start | line_end | up | down
 
@@ -24,7 +30,23 @@ pub fn Poem.text_of(self, span: Span) -> Text {
   @typed[span.start..span.end].map(typed => typed.glyph.text).join("")
 }
 
-pub fn Poem.words(self) -> List<Word> { glyphs.words(@glyphs()) }
+pub spec fn Poem.has_word(self, word: Word) -> Bool {
+  word.glyphs.start < word.glyphs.end <= @typed.size
+    and word.letters.start < word.letters.end
+    and word.letters.start == letters_before(@typed, word.glyphs.start)
+    and word.letters.end == letters_before(@typed, word.glyphs.end)
+}
+
+pub fn Poem.words(self) -> List<Word> {
+  claim every word in result { @has_word(word) }
+  claim every index, word in result {
+    word.letters.start == if index == 0 { 0 } else { result[index - 1].letters.end }
+  }
+
+  all = @glyphs()
+  prove every index in 0..=all.size { letter_count(all[..index]) == letters_before(@typed, index) }
+  glyphs.words(all)
+}
 
 pub fn Poem.letters(self) -> List<Typed> { @typed.filter(typed => typed.glyph.kind is :letter) }
 
@@ -37,9 +59,19 @@ pub fn Poem.word_at_caret(self) -> Word? {
   @words().last_where(word => word.glyphs.start <= @caret)
 }
 
-pub fn Poem.move_caret(edit self, motion: Motion) { @caret = @destination(motion) }
+pub fn Poem.move_caret(edit self, motion: Motion) {
+  claim @typed == old @typed
+
+  @caret = @destination(motion)
+}
 
 pub fn Poem.apply(edit self, change: Edit) {
+  // An edit changes nothing, and so no pin, except at the caret.
+  claim match change {
+    :insert(_) => is_insertion(old self, self)
+    :delete(_) => is_deletion(old self, self)
+  }
+
   match change {
     :insert(text) => @insert(text)
     :delete(motion) => {
@@ -50,13 +82,41 @@ pub fn Poem.apply(edit self, change: Edit) {
   }
 }
 
+// One stretch that touches the caret has gone.
+pub spec fn is_deletion(before: Poem, after: Poem) -> Bool {
+  end = after.caret + before.typed.size - after.typed.size
+  after.caret <= before.caret <= end
+    and after.typed == before.typed[..after.caret] + before.typed[end..]
+}
+
+// The glyph before the caret has been replaced by some others, of which only the first can have a
+// pin. It has the old glyph's if it's the same letter.
+pub spec fn is_insertion(before: Poem, after: Poem) -> Bool {
+  start = max(before.caret - 1, 0)
+  start <= after.caret
+    and after.typed[..start] == before.typed[..start]
+    and after.typed[after.caret..] == before.typed[before.caret..]
+    and every index in start..after.caret {
+      glyph = after.typed[index].glyph
+      is_same = index < before.caret
+        and glyph.kind is :letter
+        and glyph.key == before.typed[index].glyph.key
+      after.typed[index].pin == if is_same { before.typed[index].pin } else { none }
+    }
+}
+
 // An accent can arrive as a key of its own, so the glyph before the caret is read again with the
 // new text. It keeps its pin if it's still the same letter.
 fn Poem.insert(edit self, text: Str) {
+  claim is_insertion(old self, self)
+
   start = max(@caret - 1, 0)
   var added =
     glyphs.split(@text_of(Span { start, end: @caret }) + text).map(glyph => Typed { glyph })
-  if @caret > 0 and not added.is_empty() and added[0].glyph.key == @typed[start].glyph.key {
+  if @caret > 0
+      and not added.is_empty()
+      and added[0].glyph.kind is :letter
+      and added[0].glyph.key == @typed[start].glyph.key {
     added[0].pin = @typed[start].pin
   }
 
@@ -67,14 +127,39 @@ fn Poem.insert(edit self, text: Str) {
   @typed.append(after_caret)
 }
 
+// The word's letters are pinned at `places`, and nothing else has changed.
+pub spec fn is_pinning(before: [Typed], after: [Typed], word: Word, places: [Size]) -> Bool {
+  after.size == before.size and every index, one in before {
+    letter = letters_before(before, index) - word.letters.start
+    after[index].glyph == one.glyph
+      and if word.glyphs.has(index) and one.glyph.kind is :letter {
+        0 <= letter < places.size and after[index].pin == places[letter]
+      } else {
+        after[index].pin == one.pin
+      }
+  }
+}
+
 // `places` has one for each of the word's letters.
 pub fn Poem.pin(edit self, word: Word, places: [Size]) {
   require places.size == word.letters.size()
+  proved require @has_word(word)
+
+  claim is_pinning(old @typed, @typed, word, places)
 
   var letter = 0
-  for edit typed in @typed[word.glyphs.start..word.glyphs.end] {
-    if typed.glyph.kind is not :letter { continue }
-    typed.pin = places[letter]
+  for index in word.glyphs.start..word.glyphs.end {
+    invariant letter == letters_before(old @typed, index) - word.letters.start
+      and @caret <= @typed.size
+    invariant is_pinning(
+      old @typed,
+      @typed,
+      Word { ..word, glyphs: Span { ..word.glyphs, end: index } },
+      places,
+    )
+
+    if @typed[index].glyph.kind is not :letter { continue }
+    @typed[index].pin = places[letter]
     letter += 1
   }
 }
@@ -110,6 +195,8 @@ pub fn Poem.has_pin(self, word: Word) -> Bool {
 }
 
 fn Poem.destination(self, motion: Motion) -> Size {
+  claim result <= @typed.size
+
   (start, end) = (@line_start(@caret), @line_end(@caret))
   column = @caret - start
   match motion {
