@@ -1,9 +1,14 @@
 // A poem together with where it's found on its page.
+part proofs/erasure
+
 import ./choosing { Direction }
 import ./glyphs { Span, Word }
 import ./page { Page }
-import ./placing { Wanted, is_longest_placement }
-import ./poem { Edit, Motion, Poem, Typed, letters_in }
+import ./placing { Wanted, is_longest_placement, is_placement, rises_by_steps }
+import ./poem {
+  Edit, Motion, Poem, Typed, is_deletion, is_insertion, is_pinning, letters_before, letters_in,
+  letters_line_up,
+}
 
 // `places` has one for each of the poem's letters, up to the first that can't be placed.
 pub type Erasure {
@@ -13,16 +18,40 @@ pub type Erasure {
 }
   // After any edit, as much of the poem is found as can be, in order and around its pins.
   claim is_longest_placement(@source.letters, wanted(@source.value, @poem.typed), @places)
+  claim pins_fit(@source.value, @poem.typed)
+
+// Each pin is on its own letter of the page, and no two cross. That matters past a letter that
+// can't be placed, where pinned letters still show.
+pub spec fn pins_fit(source: Page, typed: [Typed]) -> Bool {
+  every index, one in typed {
+    if one.pin is some(pin) {
+      source.has_at(pin, one.glyph) and every earlier in 0..index {
+        if typed[earlier].pin is some(other) { other < pin }
+      }
+    }
+  }
+}
+
+// Where the poem's glyph at `index` is on the page, if it's a letter that's placed or pinned.
+pub spec fn Erasure.place_of(self, index: Int) -> Size? {
+  one = try @poem.typed.get(index)
+  if one.glyph.kind is not :letter { return none }
+  @places.get(letters_before(@poem.typed, index)) else one.pin
+}
+
+// The search is asked for each letter, with its pin, wherever the page has that letter.
+spec fn asks_for(source: Page, letters: [Typed], asked: [Wanted]) -> Bool {
+  asked.size == letters.size and every index, letter in letters {
+    asked[index].pin == letter.pin and every place, code in source.letters {
+      (code == asked[index].letter) == source.has_at(place, letter.glyph)
+    }
+  }
+}
 
 fn wanted(source: Page, typed: [Typed]) -> List<Wanted> {
   // The search is asked for each letter of the poem, with its pin, wherever the page has that
   // letter.
-  claim result.size == letters_in(typed).size
-  claim every index, letter in letters_in(typed) {
-    result[index].pin == letter.pin and every place, code in source.letters {
-      (code == result[index].letter) == source.has_at(place, letter.glyph)
-    }
-  }
+  claim asks_for(source, letters_in(typed), result)
 
   typed
     .filter(one => one.glyph.kind is :letter)
@@ -30,20 +59,31 @@ fn wanted(source: Page, typed: [Typed]) -> List<Wanted> {
 }
 
 pub fn Erasure.new(take source: Frozen<Page>, take written: Poem = Poem.new()) -> Erasure {
+  proved require pins_fit(source.value, written.typed)
+
+  claim identical(result.source, old source) and result.poem == old written
+
   words = written.words().map(word => word.letters)
   places = choosing.find(source.value, wanted(source.value, written.typed), words)
   Erasure { source, poem: written, places }
 }
 
-fn Erasure.revise(edit self, change: fn(edit Poem)) {
+pub fn Erasure.apply(edit self, change: Edit) {
+  claim match change {
+    :insert(_) => is_insertion(old @poem, @poem)
+    :delete(_) => is_deletion(old @poem, @poem)
+  }
+
   var revised = @poem
-  change(edit revised)
+  revised.apply(change)
   self = Erasure.new(@source, revised)
 }
 
-pub fn Erasure.apply(edit self, change: Edit) { @revise((edit written) => written.apply(change)) }
+pub fn Erasure.move_caret(edit self, motion: Motion) {
+  claim @poem.typed == old @poem.typed and @places == old @places
 
-pub fn Erasure.move_caret(edit self, motion: Motion) { @poem.move_caret(motion) }
+  @poem.move_caret(motion)
+}
 
 // The index in `poem.typed` of the first letter that can't be placed.
 pub fn Erasure.stuck_at(self) -> Size? {
@@ -135,38 +175,71 @@ pub table Refusal | message: Str {
   no_other_place  | "That word can go no further that way."
 }
 
+pub spec fn changes_only_pins_at_caret(before: Poem, after: Poem) -> Bool {
+  after.typed.size == before.typed.size and every index, one in before.typed {
+    after.typed[index].glyph == one.glyph
+      and (after.typed[index].pin == one.pin
+        or (before.word_at_caret() is some(word) and word.glyphs.has(index)))
+  }
+}
+
 // Pins the word at the caret where it is, or frees it. Returns whether it's now pinned.
 pub fn Erasure.toggle_pin(edit self) -> Bool {
+  claim changes_only_pins_at_caret(old @poem, @poem)
+  claim if succeeds and (old @poem).word_at_caret() is some(word) {
+    every index in word.glyphs.start..word.glyphs.end {
+      @poem.typed[index].pin == if result { (old self).place_of(index) } else { none }
+    }
+  }
+
   word = @poem.word_at_caret() else fail Refusal.no_word
   if @poem.has_pin(word) {
-    @revise((edit written) => written.unpin(word))
+    var freed = @poem
+    freed.unpin(word)
+    self = Erasure.new(@source, freed)
     return false
   }
 
   places = @places_of(word) else fail Refusal.not_placed
-  @revise((edit written) => written.pin(word, places))
+  proof places_fit(self)
+  proof letters_line_up(@poem.typed)
+  var pinned = @poem
+  pinned.pin(word, places)
+  prove every index, one in pinned.typed { one.pin is none or one.pin == @place_of(index) }
+  self = Erasure.new(@source, pinned)
   true
 }
 
 // Pins the word at the caret somewhere else, but only where every letter that's placed still fits.
 pub fn Erasure.move_word(edit self, direction: Direction) {
+  claim changes_only_pins_at_caret(old @poem, @poem)
+
   word = @poem.word_at_caret() else fail Refusal.no_word
   current = @places_of(word) else fail Refusal.not_placed
 
   var freed = copy @poem
   freed.unpin(word)
   proof poem.letters_are_freer(freed.typed, @poem.typed)
+  prove freed.has_word(word) by {
+    poem.letters_are_freer(freed.typed[..word.glyphs.start], @poem.typed[..word.glyphs.start])
+    poem.letters_are_freer(freed.typed[..word.glyphs.end], @poem.typed[..word.glyphs.end])
+  }
+
   (all, first) = (wanted(@source.value, freed.typed), word.letters.start)
-  from = placing.earliest(@source.letters, all)[first]
+  earliest = placing.earliest(@source.letters, all)
   latest = placing.latest(@source.letters, all, @places)
-  proof placing.rises_by_steps(latest)
+  proof rises_by_steps(latest)
   places = choosing.alternative(
     @source.value,
     all[first..word.letters.end],
-    from,
+    earliest[first],
     latest[first..word.letters.end],
     current,
     direction,
   ) else fail Refusal.no_other_place
-  @revise((edit written) => written.pin(word, places))
+  proof fits_between_pins(@source.value, freed, all, word, earliest, latest, places)
+  spec before = freed.typed
+  freed.pin(word, places)
+  proof pinning_fits(@source.value, before, freed.typed, word, places)
+  self = Erasure.new(@source, freed)
 }

@@ -222,3 +222,25 @@ fn Poem.line_end(self, at: Size) -> Size {
     @typed[at..].find_where(typed => typed.glyph.kind is :line_break) else return @typed.size
   at + distance
 }
+
+// Ties a letter's index among all the glyphs to its index among the letters.
+pub proof fn letters_line_up(typed: [Typed]) {
+  claim every index, one in typed {
+    if one.glyph.kind is :letter { letters_in(typed).get(letters_before(typed, index)) == one }
+  }
+
+  claim every later in 0..=typed.size {
+    letters_before(typed, later) <= letters_in(typed).size and every earlier in 0..later {
+      letters_before(typed, earlier) + (if typed[earlier].glyph.kind is :letter { 1 } else { 0 })
+        <= letters_before(typed, later)
+    }
+  }
+
+  if typed.size > 0 {
+    most = typed[..typed.size - 1]
+    letters_line_up(most)
+    prove every index in 0..typed.size {
+      letters_before(typed, index) == letters_before(most, index)
+    }
+  }
+}
