@@ -146,18 +146,48 @@ fn place_after(places: [Size]) -> Size {
   if places.last() is some(last) { last + 1 } else { 0 }
 }
 
+// A letter comes from its place, and a mark from the same mark straight after the glyph before.
+pub spec fn Erasure.are_origins(self, origins: [Size?]) -> Bool {
+  origins.size <= @poem.typed.size and every index, origin in origins {
+    glyph = @poem.typed[index].glyph
+    if @place_of(index) is some(place) {
+      place < @source.spots.size and origin == @source.spots[place].glyph
+    } else if origin is some(at) {
+      glyph.kind is :mark
+        and index > 0
+        and origins[index - 1] is some(before)
+        and at == before + 1
+        and at < @source.glyphs.size
+        and @source.glyphs[at].kind is :mark
+        and @source.glyphs[at].key == glyph.key
+    } else {
+      true
+    }
+  }
+}
+
 // For each glyph of the poem, the index of the page's glyph that's left showing for it. Past a
 // letter that can't be placed, only pinned letters show. A mark shows if the page happens to have
 // the same one straight after the same letter.
 pub fn Erasure.origins(self) -> List<Size?> {
+  claim result.size == @poem.typed.size and @are_origins(result)
+  claim never panics
+
+  proof places_fit(self)
   var origins = List<Size?>(), letter = 0, previous: Size? = none
-  for typed in @poem.typed {
+  for index, typed in @poem.typed {
+    invariant origins.size == index and @are_origins(origins)
+    invariant letter == letters_before(@poem.typed, index)
+    invariant previous == if index == 0 { none } else { origins[index - 1] }
+
     if typed.glyph.kind is :letter {
       previous = (@places.get(letter) else typed.pin).map(place => @source.spots[place].glyph)
       letter += 1
     } else if typed.glyph.kind is :mark
         and previous is some(before)
-        and @source.glyphs.get(before + 1)?.key == typed.glyph.key {
+        and @source.glyphs.get(before + 1) is some(next)
+        and next.kind is :mark
+        and next.key == typed.glyph.key {
       previous = before + 1
     } else {
       previous = none
