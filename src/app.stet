@@ -44,6 +44,16 @@ pub fn App.new(take source: Page, take folder: Path) -> App {
 }
 
 pub fn App.act(edit self, action: Action) {
+  // Looking, moving the caret and saving leave the poem and its pins alone.
+  claim if action is :move_caret(_) | :change_look | :save {
+    @work.poem.typed == old @work.poem.typed
+  }
+
+  // A poem is cleared away only if saving it didn't fail.
+  claim if action is :start_new_poem {
+    @work.poem.typed == old @work.poem.typed or Shelf.save returned _
+  }
+
   @notice.clear()
   @shifted.clear()
   match action {

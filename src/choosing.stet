@@ -181,6 +181,7 @@ pub fn alternative(
   proved require current.size == word.size > 0 and spells(source.letters, word, last)
 
   claim if result is some(places) { is_between(source.letters, word, from, last, places) }
+  claim never panics
 
   var options = List<List<Size>>(), spelling = List<Size>()
   while next_spelling(source.letters, word, from, last, edit spelling) {
@@ -196,9 +197,12 @@ pub fn alternative(
   }
 
   if direction is :earlier { options.reverse() }
-  least = try options.map(places => scatter(source, places)).min()
+  prove every option in options { is_between(source.letters, word, from, last, option) }
+  scatters = options.map(places => scatter(source, places))
+  prove every one in scatters { 0 <= one < 1 << 61 }
+  least = try scatters.min()
   nearest = options.find_where(places => is_whole(source, places))
-    else options.find_where(places => scatter(source, places) <= 2 * least)
+    else scatters.find_where(one => one <= 2 * least)
     else panic("the least scattered spelling is good enough")
   in_longest_runs(source, word, options[nearest])
 }

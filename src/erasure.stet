@@ -62,6 +62,7 @@ pub fn Erasure.new(take source: Frozen<Page>, take written: Poem = Poem.new()) -
   proved require pins_fit(source.value, written.typed)
 
   claim identical(result.source, old source) and result.poem == old written
+  claim never panics
 
   words = written.words().map(word => word.letters)
   places = choosing.find(source.value, wanted(source.value, written.typed), words)
@@ -215,6 +216,7 @@ pub spec fn changes_only_pins_at_caret(before: Poem, after: Poem) -> Bool {
 
 // Pins the word at the caret where it is, or frees it. Returns whether it's now pinned.
 pub fn Erasure.toggle_pin(edit self) -> Bool {
+  claim never panics
   claim changes_only_pins_at_caret(old @poem, @poem)
   claim if succeeds and (old @poem).word_at_caret() is some(word) {
     every index in word.glyphs.start..word.glyphs.end {
@@ -242,6 +244,7 @@ pub fn Erasure.toggle_pin(edit self) -> Bool {
 
 // Pins the word at the caret somewhere else, but only where every letter that's placed still fits.
 pub fn Erasure.move_word(edit self, direction: Direction) {
+  claim never panics
   claim changes_only_pins_at_caret(old @poem, @poem)
 
   word = @poem.word_at_caret() else fail Refusal.no_word

@@ -56,6 +56,8 @@ pub fn Poem.letters_before_caret(self) -> Size {
 
 // The word that the caret is in or touches, or else the one before it.
 pub fn Poem.word_at_caret(self) -> Word? {
+  claim if result is some(word) { @has_word(word) }
+
   @words().last_where(word => word.glyphs.start <= @caret)
 }
 
@@ -182,6 +184,9 @@ pub proof fn letters_are_freer(freed: [Typed], held: [Typed]) {
 }
 
 pub fn Poem.unpin(edit self, word: Word) {
+  proved require @has_word(word)
+
+  claim never panics
   claim is_freer(@typed, old @typed)
   claim every index, one in @typed {
     one.pin == if word.glyphs.has(index) { none } else { (old @typed)[index].pin }
