@@ -111,3 +111,16 @@ fn wrapped(page: [Seen], max_width: Int) -> List<(Int, Int)> {
 
   positions
 }
+
+// Each word's letters, pinned where the page has them.
+pub fn words_in(page: [Seen]) -> List<List<Seen>> {
+  var words = List<List<Seen>>(), place = 0, previous = -9
+  for index in letter_indexes(page) {
+    is_joined = index == previous + 1 or (index == previous + 2 and page[index - 1].key == "'")
+    if not is_joined { words.push([]) }
+    words[words.size - 1].push(Seen { ..page[index], pin: place })
+    (place, previous) = (place + 1, index)
+  }
+
+  words
+}

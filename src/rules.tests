@@ -191,6 +191,26 @@ fn Game.check_offers(self) {
   }
 }
 
+// A word remains if it could be pinned at the caret with no earlier letter shifting, and with no
+// later one losing its place. Offering nothing would pass `check_offers`, but not this.
+fn Game.check_words_left(self) {
+  (caret, count) = (@work().poem.caret, placeable_count(@page, @poem))
+  var before = letters_of(@poem[..caret])
+  for letter, place in @work().places.first_items(before.size) { before[letter].pin = place }
+
+  left = model.words_in(@page).filter(word => {
+    before.size <= count
+      and placeable_count(@page, before + word + @poem[caret..]) >= count + word.size
+  })
+
+  var different = List<List<Text>>()
+  for word in left { different.push_unique(word.map(seen => seen.key)) }
+  expect vocabulary.remaining_count(@work()) == left.size
+  expect Set.of(
+    vocabulary.remaining(@work(), 999).map(word => letters_of(seen_in(word)).map(seen => seen.key))
+  ).keys() == different
+}
+
 test "the rules hold whatever the writer does" (prose: [Piece; 40], turns: [(Piece, Step); 16]) {
   var game = Game.new(prose.map(piece => piece.text).join(""))
   for (piece, step) in turns {
@@ -200,6 +220,7 @@ test "the rules hold whatever the writer does" (prose: [Piece; 40], turns: [(Pie
 
   game.check_screen((80, 24))
   game.check_mark_on_screen()
+  game.check_words_left()
 }
 
 test "they hold for odd letters, and on a page that's wrapped" (
@@ -217,6 +238,7 @@ test "they hold for odd letters, and on a page that's wrapped" (
   }
 
   game.check_mark_on_screen()
+  game.check_words_left()
 }
 
 // Random play seldom gets an accent right beside a pin.
