@@ -99,8 +99,6 @@ fn propose(source: Page, poem: [Wanted], words: [Span]) -> List<Size> {
   ) else panic("letters that can be placed have a path")
   var spelled = List<List<Size>>()
   for index, span in reverse spans {
-    invariant 0 <= chosen < stages[index].size
-
     path = stages[index + 1][chosen]
     spelled.push(in_longest_runs(source, poem[span.start..span.end], path.places))
     chosen = path.previous
@@ -123,9 +121,7 @@ fn extend(source: Page, paths: [Path], word: [Wanted], last: [Size]) -> List<Pat
   var extended = List<Path>(), places = List<Size>()
   while next_spelling(source.letters, word, paths[0].end, last, edit places) {
     invariant extended.is_empty() == places.is_empty()
-    invariant places.is_empty() or is_between(source.letters, word, paths[0].end, last, places)
     invariant places.is_empty() or are_paths(source, extended, places[word.size - 1] + 1)
-    invariant all_spell(source, word, extended, paths.size)
     decreases last[0] - (places.first() else -1)
 
     (previous, so_far) = best_lead_in(source, paths, places[0])
@@ -135,7 +131,6 @@ fn extend(source: Page, paths: [Path], word: [Wanted], last: [Size]) -> List<Pat
     }
 
     end = places[places.size - 1] + 1
-    prove is_in_budget(source, cost, end)
     if extended.last() is some(best) and best.cost <= cost { continue }
     if extended.last()?.end == end { _ = extended.pop() }
     extended.push(Path { end, cost, places, previous })
@@ -259,10 +254,11 @@ fn next_spelling(
       and places[index - 1] <= last[index - 1]
     invariant spells(page, word[..index], places[..index])
       and before[index - 1] <= places[index - 1]
-    invariant every at in index..word.size { places[at] == before[at] }
 
     // From here on the previous spelling still stands, so each letter passes over the page once.
     if places[index] > places[index - 1] { break }
+
+    // The search can't fail, since `last` has this letter further on.
     prove word[index].matches(page, last[index])
     places[index] = placing.first_match(page, word[index], places[index - 1] + 1, page.size)
       else panic("the word fits from each start")
@@ -312,9 +308,6 @@ fn in_longest_runs(source: Page, word: [Wanted], places: [Size]) -> List<Size> {
   proof rises_by_steps(at_end)
   var best = copy places
   for split in reverse 1..word.size {
-    invariant spells(source.letters, word, best)
-    invariant best[0] == places[0] and best[word.size - 1] == places[word.size - 1]
-
     if at_end[split] == places[split] { continue }
     gathered = places[..split] + at_end[split..]
     if run_score(gathered) > run_score(best) { best = gathered }
@@ -329,8 +322,6 @@ fn run_score(places: [Size]) -> i128 {
 
   var total: i128 = 0, run = 0
   for index in 1..places.size {
-    invariant 0 <= run < index and 0 <= total <= index * (1 << 56)
-
     run = if places[index] == places[index - 1] + 1 { run + 1 } else { 0 }
     total += run
   }

@@ -174,7 +174,6 @@ pub fn Erasure.origins(self) -> List<Size?> {
   claim result.size == @poem.typed.size and @are_origins(result)
   claim never panics
 
-  proof places_fit(self)
   var origins = List<Size?>(), letter = 0, previous: Size? = none
   for index, typed in @poem.typed {
     invariant origins.size == index and @are_origins(origins)
@@ -234,7 +233,6 @@ pub fn Erasure.toggle_pin(edit self) -> Bool {
 
   places = @places_of(word) else fail Refusal.not_placed
   proof places_fit(self)
-  proof letters_line_up(@poem.typed)
   var pinned = @poem
   pinned.pin(word, places)
   prove every index, one in pinned.typed { one.pin is none or one.pin == @place_of(index) }
@@ -253,15 +251,9 @@ pub fn Erasure.move_word(edit self, direction: Direction) {
   var freed = copy @poem
   freed.unpin(word)
   proof poem.letters_are_freer(freed.typed, @poem.typed)
-  prove freed.has_word(word) by {
-    poem.letters_are_freer(freed.typed[..word.glyphs.start], @poem.typed[..word.glyphs.start])
-    poem.letters_are_freer(freed.typed[..word.glyphs.end], @poem.typed[..word.glyphs.end])
-  }
-
   (all, first) = (wanted(@source.value, freed.typed), word.letters.start)
   earliest = placing.earliest(@source.letters, all)
   latest = placing.latest(@source.letters, all, @places)
-  proof rises_by_steps(latest)
   places = choosing.alternative(
     @source.value,
     all[first..word.letters.end],

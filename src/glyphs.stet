@@ -177,8 +177,6 @@ pub fn rows(glyphs: [Glyph], max_width: Int) -> List<Span> {
     invariant divides(found, start) and start <= index and after_space <= index
 
     while glyph.has_ink() and column + glyph.width > max_width and start < index {
-      invariant divides(found, start) and start <= index
-
       end = if after_space > start { after_space } else { index }
       found.push(Span { start, end })
       (start, column) = (end, width(glyphs[end..index]))

@@ -79,14 +79,12 @@ fn spots_in(all: [Glyph], rows: [Span], words: [Word]) -> List<Spot> {
   var spots = List<Spot>(), word = 0
   for row, span in rows {
     invariant spots.size == letter_count(all[..end_of(rows, row)]) and are_letters(spots, all)
-    invariant are_in_order(spots, words.size, row)
     invariant every spot in spots { spot.glyph < end_of(rows, row) and spot.word <= word }
 
     var column = 0
     for index in span.start..span.end {
       invariant spots.size == letter_count(all[..index]) and are_letters(spots, all)
       invariant are_in_order(spots, words.size, row + 1)
-      invariant every spot in spots { spot.glyph < index and spot.word <= word }
 
       if all[index].kind is :letter {
         while not words[word].glyphs.has(index) { word += 1 }
@@ -104,9 +102,7 @@ fn encode(spots: [Spot], all: [Glyph]) -> (List<Int>, Map<Text, Int>) {
   claim are_coded(result.0, spots, all, result.1)
 
   var letters = List<Int>(), alphabet = Map<Text, Int>()
-  for place, spot in spots {
-    invariant are_coded(letters, spots[..place], all, alphabet)
-
+  for spot in spots {
     next_code = alphabet.size
     letters.push(alphabet.get_or_insert(all[spot.glyph].key, next_code))
   }

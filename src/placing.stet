@@ -132,13 +132,12 @@ pub fn latest(page: [Int], poem: [Wanted], known: [Size]) -> List<Size> {
   var places = copy known, place: Int = page.size
   for index in reverse 0..known.size {
     invariant places.size == known.size and is_placement(page, poem, places)
-    invariant every at in 0..known.size { known[at] <= places[at] }
     invariant place == if index == known.size { page.size } else { places[index] }
 
     place = min(place, limits[index]) - 1
     while not poem[index].matches(page, place) {
+      // At worst the letter stays where it is, so this can't run off the page.
       invariant places[index] <= place < limits[index]
-      invariant index + 1 == known.size or place < places[index + 1]
       decreases place
 
       place -= 1

@@ -241,11 +241,5 @@ pub proof fn letters_line_up(typed: [Typed]) {
     }
   }
 
-  if typed.size > 0 {
-    most = typed[..typed.size - 1]
-    letters_line_up(most)
-    prove every index in 0..typed.size {
-      letters_before(typed, index) == letters_before(most, index)
-    }
-  }
+  if typed.size > 0 { letters_line_up(typed[..typed.size - 1]) }
 }

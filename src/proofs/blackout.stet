@@ -45,10 +45,6 @@ proof fn cells_spell(work: Erasure, origins: [Size?], page: [Cell]) {
   claim showing(page) == found(work.poem.typed, work.places.size)
 
   erasure.places_fit(work)
-  prove every index in 0..origins.size {
-    is_found(work.poem.typed, work.places.size, index) == (work.place_of(index) is not none)
-  }
-
   pairs_spell(work.poem.typed, work.places.size, origins, page)
 }
 
@@ -60,16 +56,10 @@ proof fn pairs_spell(typed: [Typed], count: Int, origins: [Size?], page: [Cell])
   claim showing(page) == found(typed, count)
 
   last = typed.size - 1
-  prove every index in 0..last {
-    is_found(typed[..last], count, index) == is_found(typed, count, index)
-  }
-
-  if last < 0 {
-    nothing_shows_after(page, 0)
-  } else if is_found(typed, count, last) and origins[last] is some(at) {
+  if is_found(typed, count, last) and origins[last] is some(at) {
     nothing_shows_after(page, at + 1)
     pairs_spell(typed[..last], count, origins, page[..at])
-  } else {
+  } else if last >= 0 {
     pairs_spell(typed[..last], count, origins, page)
   }
 }

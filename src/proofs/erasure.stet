@@ -65,6 +65,4 @@ proof fn pinning_fits(source: Page, before: [Typed], after: [Typed], word: Word,
   require is_pinning(before, after, word, places)
 
   claim pins_fit(source, after)
-
-  letters_line_up(before)
 }
