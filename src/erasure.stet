@@ -19,6 +19,7 @@ pub type Erasure {
   // After any edit, as much of the poem is found as can be, in order and around its pins.
   claim is_longest_placement(@source.letters, wanted(@source.value, @poem.typed), @places)
   claim pins_fit(@source.value, @poem.typed)
+  claim every method { identical(@source, old @source) }
 
 // Each pin is on its own letter of the page, and no two cross. That matters past a letter that
 // can't be placed, where pinned letters still show.
@@ -49,8 +50,6 @@ spec fn asks_for(source: Page, letters: [Typed], asked: [Wanted]) -> Bool {
 }
 
 fn wanted(source: Page, typed: [Typed]) -> List<Wanted> {
-  // The search is asked for each letter of the poem, with its pin, wherever the page has that
-  // letter.
   claim asks_for(source, letters_in(typed), result)
 
   typed
