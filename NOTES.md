@@ -40,8 +40,8 @@
 - The words that remain stop where the rest of the poem would have no room. Each is listed once,
   but the count includes repeats.
 - Ctrl-C, closing the terminal and SIGTERM save too. If saving on the way out fails, the poem and
-  its page are printed, and the exit code is 1. After a signal, the toy first catches up with the
-  keys that it has read, for up to ten minutes.
+  its page are printed, and the exit code is 1 unless a signal ended the program. After a signal,
+  the toy first catches up with the keys that it has read, for up to ten minutes.
 - A key that runs into a bug is undone, and the poem stays as it was.
 - A blank poem isn't saved, and nor is one that's the same as the last save. Pins aren't saved.
 - A save that fails partway leaves the files that it wrote, and the next one takes a new number.
