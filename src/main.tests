@@ -115,3 +115,19 @@ test "a panic costs only its own key, and the poem is still saved" {
   with Fs = BuggyDisk { until: Clock.now() + 2s } { expect main() == 0 }
   expect Fs.files["poems/poem-001.txt"] == "call me\n" and not Fs.files.has("poems/poem-002.txt")
 }
+
+test "a poem is saved again on leaving if the leader has collected its files" {
+  run_as_written()
+  Stdin.after(1s, "call me\x13")
+  Stdin.after(3s, "\x11")
+  _ = tasks.all(
+    () => main(),
+    () => {
+      _ = tasks.sleep(2s)
+      io.rename("poems", "collected")
+    },
+  )
+
+  expect Fs.files["collected/poem-001.txt"] == "call me\n"
+  expect Fs.files.has("poems/poem-001.txt") and Fs.files["poems/poem-001.txt"] == "call me\n"
+}
