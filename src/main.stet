@@ -11,6 +11,7 @@ import ./app { App }
 import ./blackout
 import ./erasure { Erasure }
 import ./page { Page }
+import ./shelf
 import ./view { State }
 
 // Finds a poem, as you type it, in a page of someone else's prose.
@@ -59,6 +60,9 @@ fn run_on_screen(edit state: State, edit last_save: LastSave) -> ui.Ending {
 }
 
 fn save_on_leaving(edit current: App) -> LastSave {
+  // Unless a save went through, the caller is told that it failed.
+  claim result is :failed(_) or shelf.Shelf.save returned _
+
   message = current.save() catch e { return :failed(e) }
   :saved(message else return :no_poem)
 }

@@ -15,6 +15,13 @@ pub fn Shelf.new(take folder: Path) -> Shelf { Shelf { folder } }
 // Returns the name that the files begin with, or none if there's no poem. A draft that hasn't
 // changed isn't saved again.
 pub fn Shelf.save(edit self, work: Erasure) -> Text? {
+  // A save succeeds only if this very call wrote the poem to a file, or read it back from one.
+  claim if succeeds and not work.poem.text().is_blank() {
+    contents = "{work.poem.text().trim_end()}\n"
+    (any io.save_new(_, written) returned _ { written == contents })
+      or any io.read_text(_, _) returned found { found == contents }
+  }
+
   if work.poem.text().is_blank() { return none }
   draft = Draft { poem: "{work.poem.text().trim_end()}\n", page: "{blackout.text(work)}\n" }
   if @latest is some((saved, saved_name)) and saved == draft { return saved_name }

@@ -54,3 +54,23 @@ test "whatever the disk does, a save that succeeds has its own poem and page" {
     expect Fs.files["poems/{name}.page.txt"].contains(poem)
   }
 }
+
+test "whatever became of the last save, the next one leaves all three files whole" {
+  var shelf = Shelf.new("poems")
+  work = erasure_of(prose, "two")
+  expect shelf.save(work) == "poem-001"
+
+  endings = ["txt", "page.txt", "page.svg"]
+  originals = endings.map(ending => io.read("poems/poem-001.{ending}"))
+  file: Path = "poems/poem-001.{each(endings)}"
+  match each("removed", "emptied", "rewritten", "not text", "all removed") {
+    "removed" => io.remove(file)
+    "emptied" => io.save(file, "")
+    "rewritten" => io.save(file, "one\n")
+    "not text" => io.save(file, [0xff])
+    else => io.remove_tree("poems")
+  }
+
+  name = shelf.save(work) else panic("there's a poem")
+  expect endings.map(ending => io.read("poems/{name}.{ending}")) == originals
+}
