@@ -43,5 +43,6 @@
   its page are printed, and the exit code is 1 unless a signal ended the program. After a signal,
   the toy first catches up with the keys that it has read, for up to ten minutes.
 - A key that runs into a bug is undone, and the poem stays as it was.
-- A blank poem isn't saved, and nor is one that's the same as the last save. Pins aren't saved.
+- A blank poem isn't saved, and nor is one that the last save's three files still hold. Pins aren't
+  saved.
 - A save that fails partway leaves the files that it wrote, and the next one takes a new number.

@@ -5,15 +5,13 @@ import ./blackout
 import ./erasure { Erasure }
 import ./picture
 
-data Draft { poem: Text, page: Text }
-
-// `latest` is the last draft that was saved in full, with its name.
-pub type Shelf { pub readonly folder: Path, latest: (Draft, Text)? = none }
+// `latest` is the name of the last save that was made in full.
+pub type Shelf { pub readonly folder: Path, latest: Text? = none }
 
 pub fn Shelf.new(take folder: Path) -> Shelf { Shelf { folder } }
 
-// Returns the name that the files begin with, or none if there's no poem. A draft that hasn't
-// changed isn't saved again.
+// Returns the name that the files begin with, or none if there's no poem. Nothing is written if
+// the last save's files already hold this draft. Anyone may have moved or changed those since.
 pub fn Shelf.save(edit self, work: Erasure) -> Text? {
   // A save succeeds only if this very call wrote the poem to a file, or read it back from one.
   claim if succeeds and not work.poem.text().is_blank() {
@@ -23,14 +21,26 @@ pub fn Shelf.save(edit self, work: Erasure) -> Text? {
   }
 
   if work.poem.text().is_blank() { return none }
-  draft = Draft { poem: "{work.poem.text().trim_end()}\n", page: "{blackout.text(work)}\n" }
-  if @latest is some((saved, saved_name)) and saved == draft { return saved_name }
+  poem = "{work.poem.text().trim_end()}\n"
+  (page, svg) = ("{blackout.text(work)}\n", picture.svg(work))
+  if @latest is some(last)
+      and holds("{@folder}/{last}.txt", poem)
+      and holds("{@folder}/{last}.page.txt", page)
+      and holds("{@folder}/{last}.page.svg", svg) {
+    return last
+  }
 
-  name = save_poem(@folder, draft.poem)
-  io.save_new("{@folder}/{name}.page.txt", draft.page)
-  io.save_new("{@folder}/{name}.page.svg", picture.svg(work))
-  @latest = (draft, name)
+  name = save_poem(@folder, poem)
+  io.save_new("{@folder}/{name}.page.txt", page)
+  io.save_new("{@folder}/{name}.page.svg", svg)
+  @latest = name
   name
+}
+
+// A file that can't be read, for whatever reason, is no use to the writer.
+fn holds(file: Path, contents: Str) -> Bool {
+  found = io.read_text(file) catch io.Error(_) { return false }
+  found == contents
 }
 
 // Whoever creates the poem's file owns its number.
