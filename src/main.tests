@@ -131,3 +131,18 @@ test "a poem is saved again on leaving if the leader has collected its files" {
   expect Fs.files["collected/poem-001.txt"] == "call me\n"
   expect Fs.files.has("poems/poem-001.txt") and Fs.files["poems/poem-001.txt"] == "call me\n"
 }
+
+// The rows that a terminal of 24 still shows once the program has ended.
+fn last_screenful() -> Text {
+  output = Stdout.out.utf8_lossy()
+  output.lines().last_items(24).join("\n")
+}
+
+test "a poem that can't be saved is still in sight when its page is a whole chapter" {
+  run_as_written()
+  Env.arguments = ["page.txt"]
+  Fs.write_file("page.txt", "call me the sea\n".repeat(3000))
+  Fs.free_bytes = 0
+  Stdin.after(1s, "Sea, me!\x11")
+  expect main() == 1 and last_screenful().contains("Sea, me!\n")
+}
