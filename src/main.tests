@@ -146,3 +146,17 @@ test "a poem that can't be saved is still in sight when its page is a whole chap
   Stdin.after(1s, "Sea, me!\x11")
   expect main() == 1 and last_screenful().contains("Sea, me!\n")
 }
+
+test "however she leaves, nothing is printed after a poem that can't be saved" (prose: Text) {
+  run_as_written()
+  Env.arguments = ["page.txt"]
+  Fs.write_file("page.txt", "sea {prose}")
+  Fs.free_bytes = 0
+  Stdin.after(1s, "Sea,\rme!")
+  match each("\x11", "\x03", "SIGTERM") {
+    "SIGTERM" => Signals.after(2s, :term)
+    key => Stdin.after(2s, key)
+  }
+
+  expect main() == 1 and Stdout.out.ends_with("Sea,\nme!\n")
+}
