@@ -39,9 +39,9 @@
   letters. It never moves so far that a letter that was placed no longer fits.
 - The words that remain stop where the rest of the poem would have no room. Each is listed once,
   but the count includes repeats.
-- Ctrl-C, closing the terminal and SIGTERM save too. If saving on the way out fails, the poem and
-  its page are printed, and the exit code is 1 unless a signal ended the program. After a signal,
-  the toy first catches up with the keys that it has read, for up to ten minutes.
+- Ctrl-C, closing the terminal and SIGTERM save too. If saving on the way out fails, the page and
+  then the poem are printed, and the exit code is 1 unless a signal ended the program. After a
+  signal, the toy first catches up with the keys that it has read, for up to ten minutes.
 - A key that runs into a bug is undone, and the poem stays as it was.
 - A blank poem isn't saved, and nor is one that the last save's three files still hold. Pins aren't
   saved.

@@ -67,13 +67,14 @@ fn save_on_leaving(edit current: App) -> LastSave {
   :saved(message else return :no_poem)
 }
 
-// A poem that couldn't be saved is printed, so that it isn't lost.
+// A poem that couldn't be saved is printed, so that it isn't lost. It comes last, since a long page
+// would push it out of the scrollback.
 fn tell(last_save: LastSave, work: Erasure) {
   match last_save {
     :no_poem => {}
     :saved(message) => Console.print(message)
     :failed(e) => {
-      Console.print("{work.poem.text()}\n\n{blackout.text(work)}")
+      Console.print("{blackout.text(work)}\n\n{work.poem.text()}")
       Log.line("erasure: can't save the poem, so it's printed above: {e}")
     }
   }

@@ -75,7 +75,8 @@ test "a poem that can't be saved is printed" {
   run_as_written()
   Fs.free_bytes = 0
   Stdin.after(1s, "call me\x11")
-  expect main() == 1 and Stdout.out.contains("call me\n\nCall me ████████ ")
+  expect main() == 1 and Stdout.out.contains("Call me ████████ ")
+  expect Stdout.out.ends_with("█\n\ncall me\n")
 }
 
 test "a poem that can't be saved is printed after SIGTERM too" {
@@ -83,7 +84,8 @@ test "a poem that can't be saved is printed after SIGTERM too" {
   Fs.free_bytes = 0
   Stdin.after(1s, "call me")
   Signals.after(2s, :term)
-  expect main() == 1 and Stdout.out.contains("call me\n\nCall me ████████ ")
+  expect main() == 1 and Stdout.out.contains("Call me ████████ ")
+  expect Stdout.out.ends_with("█\n\ncall me\n")
 }
 
 // Stands for a bug that a key runs into: a save that's made in the first two seconds panics.
@@ -133,9 +135,9 @@ test "a poem is saved again on leaving if the leader has collected its files" {
 }
 
 // The rows that a terminal of 24 still shows once the program has ended.
-fn last_screenful() -> Text {
+fn last_screenful() -> List<Text> {
   output = Stdout.out.utf8_lossy()
-  output.lines().last_items(24).join("\n")
+  output.lines().last_items(24).map(row => "{row}")
 }
 
 test "a poem that can't be saved is still in sight when its page is a whole chapter" {
@@ -144,7 +146,7 @@ test "a poem that can't be saved is still in sight when its page is a whole chap
   Fs.write_file("page.txt", "call me the sea\n".repeat(3000))
   Fs.free_bytes = 0
   Stdin.after(1s, "Sea, me!\x11")
-  expect main() == 1 and last_screenful().contains("Sea, me!\n")
+  expect main() == 1 and last_screenful().has("Sea, me!")
 }
 
 test "however she leaves, nothing is printed after a poem that can't be saved" (prose: Text) {
