@@ -30,6 +30,7 @@ class Writer:
             start_new_session=True,
             preexec_fn=lambda: fcntl.ioctl(0, termios.TIOCSCTTY, 0),
         )
+        self.device = os.ttyname(programs_end)
         os.close(programs_end)
         self.type("", until="Type a poem")
 
@@ -38,6 +39,22 @@ class Writer:
         shown = b""
         while until.encode() not in shown:
             shown += os.read(self.terminal, 1 << 16)
+
+    def set_output(self, action):
+        programs_end = os.open(self.device, os.O_RDWR | os.O_NOCTTY)
+        termios.tcflow(programs_end, action)
+        os.close(programs_end)
+
+    def stall(self):
+        self.set_output(termios.TCOOFF)
+
+    def saved_while_stalled(self):
+        deadline = time.monotonic() + 30
+        while not (self.folder / "poem-001.page.svg").exists():
+            assert time.monotonic() < deadline, f"{self.folder}: nothing was saved"
+            time.sleep(0.05)
+        self.set_output(termios.TCOON)
+        return self.saved_poem()
 
     def saved_poem(self):
         try:
@@ -82,3 +99,10 @@ time.sleep(1)
 writer.program.terminate()
 saved = writer.saved_poem().strip()
 assert saved.startswith(poem.strip()) and (poem + backlog).startswith(saved)
+
+# A terminal can stop taking output for good, as when a connection to it hangs.
+writer = Writer("stalled")
+writer.type(pasted("sea me"), until="sea me")
+writer.stall()
+writer.program.terminate()
+assert writer.saved_while_stalled() == "sea me\n"
