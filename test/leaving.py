@@ -45,8 +45,13 @@ class Writer:
         termios.tcflow(programs_end, action)
         os.close(programs_end)
 
-    def stall(self):
+    def stall_between_frames(self):
         self.set_output(termios.TCOOFF)
+
+    def stall_in_a_frame(self):
+        """At this size, a frame is more than the terminal holds unless somebody reads it."""
+        fcntl.ioctl(self.terminal, termios.TIOCSWINSZ, struct.pack("4H", 500, 500, 0, 0))
+        self.type("", until="lines 1–496 ")
 
     def saved_while_stalled(self):
         deadline = time.monotonic() + 30
@@ -101,8 +106,16 @@ saved = writer.saved_poem().strip()
 assert saved.startswith(poem.strip()) and (poem + backlog).startswith(saved)
 
 # A terminal can stop taking output for good, as when a connection to it hangs.
-writer = Writer("stalled")
-writer.type(pasted("sea me"), until="sea me")
-writer.stall()
-writer.program.terminate()
-assert writer.saved_while_stalled() == "sea me\n"
+ways_to_leave = {
+    "ctrl-q": lambda writer: writer.type("\x11"),
+    "ctrl-c": lambda writer: writer.type("\x03"),
+    "sigterm": lambda writer: writer.program.terminate(),
+    "sighup": lambda writer: writer.program.send_signal(signal.SIGHUP),
+}
+for stall in Writer.stall_between_frames, Writer.stall_in_a_frame:
+    for way, leave in ways_to_leave.items():
+        writer = Writer(f"{stall.__name__}-{way}")
+        writer.type(pasted("sea me"), until="sea me")
+        stall(writer)
+        leave(writer)
+        assert writer.saved_while_stalled() == "sea me\n"
