@@ -12,6 +12,7 @@ import ./blackout
 import ./erasure { Erasure }
 import ./page { Page }
 import ./shelf
+import ./spool { Output, Spool, Spooled }
 import ./view { State }
 
 // Finds a poem, as you type it, in a page of someone else's prose.
@@ -43,19 +44,30 @@ fn run_on_screen(edit state: State, edit last_save: LastSave) -> ui.Ending {
   // However the view ends, the poem is saved.
   claim after ui.run returned _ { save_on_leaving called }
 
-  options = ui.Options { uses_mouse: false }
-  (ending, received) = terminal.full_screen(time_to_stop, screen => with ScreenIo = screen.io() {
-    how = ui.run(edit state, options, (edit draft, edit provider) => with ui.View = edit provider {
-      view.show(edit draft)
-    })
-
-    // Once the terminal is back, a second Ctrl-C or any other signal ends the program at once.
-    last_save = tasks.uncanceled(time_to_stop, () => save_on_leaving(edit state.app))
-    how
+  (ending, received) = terminal.full_screen(time_to_stop, screen => {
+    with ScreenIo = screen.io(), Output = Spool.new() {
+      how = tasks.cancel_when(() => run_and_save(edit state, edit last_save), () => spool.send())
+      ScreenIo.write(Output.unsent())
+      how
+    }
   })
 
   // If a signal stopped the program, it exits by that signal once main has returned.
   if received is some(signal) { Signals.exit_with_signal(signal) }
+  ending
+}
+
+// This comes before the terminal is put back, which may never finish, and after which a second
+// Ctrl-C or any other signal ends the program at once.
+fn run_and_save(edit state: State, edit last_save: LastSave) -> ui.Ending {
+  options = ui.Options { uses_mouse: false }
+  ending = with ScreenIo = Spooled {} {
+    ui.run(edit state, options, (edit draft, edit provider) => with ui.View = edit provider {
+      view.show(edit draft)
+    })
+  }
+
+  last_save = tasks.uncanceled(time_to_stop, () => save_on_leaving(edit state.app))
   ending
 }
 

@@ -33,6 +33,13 @@ test "the terminal is put back after SIGTERM" {
   expect Terminal.mode is :normal and Signals.exit_signal == :term
 }
 
+test "output that's still unsent at the end is sent, so pasting is put back too" {
+  run_as_written()
+  if each(true, false) { Signals.after(1s, :term) } else { Stdin.after(1s, "\x11") }
+  _ = main()
+  expect Stdout.out.utf8_lossy().split_text("\x1b[?2004h").last()?.contains("\x1b[?2004l") == true
+}
+
 test "it says so if there's no terminal" {
   Terminal.attached = false
   expect main() == 1 and Log.lines.any(line => line.contains("can't use the terminal"))
