@@ -8,6 +8,11 @@ test "the first letter that can't be placed is marked, until it's deleted" {
   expect work.stuck_at() is none
 }
 
+test "well isn't we'll, and it's isn't its" {
+  expect blackout.text(erasure_of("we'll be well", "well")) == "█████ ██ well"
+  expect blackout.text(erasure_of("its end, it’s so", "it's")) == "███ ████ it’s ██"
+}
+
 test "a pinned word doesn't shift to make room, until it's freed" {
   var work = erasure_of("season of light and sea", "sea")
   expect work.toggle_pin()
