@@ -65,3 +65,19 @@ test "a word that moves pushes its neighbors, but never off the page" {
   expect blackout.text(work) == "█ █ a b █"
   expect work.move_word(:later) fails :no_other_place
 }
+
+// Words that have the same letters, or begin or end alike.
+const lookalikes: List<Text> = [
+  "well", "we'll", "wel'l", "we", "ell", "swell", "wells", "well's", "l", "l'l",
+]
+
+test "a poem that's made of the page's words shows just those words, whole" (
+  prose: [(u8, Bool); 12],
+) {
+  words =
+    prose.map(((choice, is_used)) => (copy lookalikes[Int(choice) % lookalikes.size], is_used))
+  used = words.filter(word => word.1).map(word => word.0)
+  page = blackout.text(erasure_of(words.map(word => word.0).join(" "), used.join(" ")))
+  expect page.words().filter(word => not word.replace("█", "").is_empty()).join(" ")
+    == used.join(" ")
+}
