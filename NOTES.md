@@ -23,7 +23,8 @@
 - Letters match whatever their case. Accents are ignored on a to z, and ſ is an s. The page shows
   its own spelling, and the poem keeps mine.
 - My punctuation shows on the page only where the page has the same mark right after that letter.
-- An apostrophe between letters is inside a word, and a hyphen ends one.
+- An apostrophe between letters is inside a word, and a hyphen ends one. So "we'll" isn't the whole
+  word "well", though it can lend its letters.
 - The page keeps its lines, and a narrow terminal scrolls it. But if any line is over 100 columns,
   the page is wrapped at 72, once, as it's loaded. That's on the screen and in the picture: the
   saved text keeps the source's own lines.

@@ -126,7 +126,7 @@ fn extend(source: Page, paths: [Path], word: [Wanted], last: [Size]) -> List<Pat
 
     (previous, so_far) = best_lead_in(source, paths, places[0])
     cost = Cost {
-      pieced_words: so_far.pieced_words + if is_whole(source, places) { 0 } else { 1 },
+      pieced_words: so_far.pieced_words + if is_whole(source, word, places) { 0 } else { 1 },
       blemishes: so_far.blemishes + scatter(source, places),
     }
 
@@ -196,7 +196,7 @@ pub fn alternative(
   scatters = options.map(places => scatter(source, places))
   prove every one in scatters { 0 <= one < 1 << 61 }
   least = try scatters.min()
-  nearest = options.find_where(places => is_whole(source, places))
+  nearest = options.find_where(places => is_whole(source, word, places))
     else scatters.find_where(one => one <= 2 * least)
     else panic("the least scattered spelling is good enough")
   in_longest_runs(source, word, options[nearest])
@@ -267,10 +267,16 @@ fn next_spelling(
   true
 }
 
-// Whether these places, which rise, are exactly one word of the page.
-fn is_whole(source: Page, places: [Size]) -> Bool {
+// Whether these places, which rise, are exactly one word of the page, with the same apostrophes.
+fn is_whole(source: Page, word: [Wanted], places: [Size]) -> Bool {
   letters = source.word_at(places[0]).letters
-  letters.size() == places.size and letters.end == places[places.size - 1] + 1
+  if letters.size() != places.size or letters.end != places[places.size - 1] + 1 { return false }
+  for index in 1..places.size {
+    before = source.glyphs[source.spots[places[index]].glyph - 1]
+    if before.is_apostrophe() != word[index].follows_apostrophe { return false }
+  }
+
+  true
 }
 
 // How far a spelling is from being the start of one word of the page, at which it's 0.

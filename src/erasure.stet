@@ -52,9 +52,16 @@ spec fn asks_for(source: Page, letters: [Typed], asked: [Wanted]) -> Bool {
 fn wanted(source: Page, typed: [Typed]) -> List<Wanted> {
   claim asks_for(source, letters_in(typed), result)
 
-  typed
-    .filter(one => one.glyph.kind is :letter)
-    .map(one => Wanted { letter: source.code(one.glyph), pin: one.pin })
+  var asked = List<Wanted>()
+  for index, one in typed {
+    invariant asks_for(source, letters_in(typed[..index]), asked)
+
+    if one.glyph.kind is not :letter { continue }
+    follows_apostrophe = index > 0 and typed[index - 1].glyph.is_apostrophe()
+    asked.push(Wanted { letter: source.code(one.glyph), pin: one.pin, follows_apostrophe })
+  }
+
+  asked
 }
 
 pub fn Erasure.new(take source: Frozen<Page>, take written: Poem = Poem.new()) -> Erasure {

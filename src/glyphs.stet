@@ -18,6 +18,8 @@ pub fn Span.has(self, index: Int) -> Bool { @start <= index < @end }
 
 pub fn Glyph.has_ink(self) -> Bool { @kind is :letter | :mark }
 
+pub fn Glyph.is_apostrophe(self) -> Bool { @key == "'" }
+
 pub spec fn letter_count(glyphs: [Glyph]) -> Int { glyphs.count(glyph => glyph.kind is :letter) }
 
 // The glyph at `index` is a letter, and has `number` letters before it.
@@ -150,7 +152,7 @@ pub fn words(glyphs: [Glyph]) -> List<Word> {
 fn continues_word(before: [Glyph]) -> Bool {
   match before {
     [.., last] if last.kind is :letter => true
-    [.., letter, last] => letter.kind is :letter and last.key == "'"
+    [.., letter, last] => letter.kind is :letter and last.is_apostrophe()
     else => false
   }
 }

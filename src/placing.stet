@@ -1,7 +1,8 @@
 // What it means to find letters on a page, and a simple search that never misses.
 
 // A letter of the poem, by its code on the page. A pinned letter may go only at that place.
-pub data Wanted { letter: Int, pin: Size? = none }
+// An apostrophe doesn't have to be found, but it tells "we'll" from "well".
+pub data Wanted { letter: Int, pin: Size? = none, follows_apostrophe: Bool = false }
 
 // The letter at `index` may go at `place`: the page has it there, its own pin agrees, and it comes
 // before every later pin.
