@@ -66,6 +66,10 @@ test "the words that remain are listed, and Tab finishes the first that fits" {
   expect screen_after("last\t").contains("No word on the page finishes that.")
 }
 
+test "Tab finishes a word that's been typed as far as its apostrophe" {
+  expect frame_after("people’s hats", "people'\t").text().contains("││ people's ")
+}
+
 test "a word can be moved along the page" {
   expect screen_after("the{forward}").contains("▇▇▇ the sea at last.")
   expect screen_after("the{forward}{back}").contains("The season of light,")
