@@ -38,3 +38,17 @@ test "a half-typed word is completed from what remains" {
 test "words are told apart letter by letter" {
   expect remaining(erasure_of("ᾳ αι", ""), 99) == ["ᾳ", "αι"]
 }
+
+test "however much of a word has been typed, it's offered, and its rest finishes it" {
+  spelling = glyphs.split(each("season", "o’er", "fo'c'sle", "Café", "ﬁn’d", "海の"))
+  word = glyphs.join(spelling)
+  for typed in 1..spelling.size {
+    var work = erasure_of("x {word} x", "x {glyphs.join(spelling[..typed])}| x")
+    offered = completions(work, 99)
+    expect offered.map(one => one.word) == [word]
+
+    work.apply(:insert(offered[0].rest))
+    expect work.poem.text()
+      == "x {glyphs.join(spelling[..typed])}{glyphs.join(spelling[typed..])} x"
+  }
+}
