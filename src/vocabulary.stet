@@ -20,10 +20,12 @@ pub fn remaining(work: Erasure, max_count: Size) -> List<Text> {
 // The first `max_count` different words that the one being typed could become.
 pub fn completions(work: Erasure, max_count: Size) -> List<Completion> {
   typing = work.poem.word_at_caret() else return []
-  if typing.glyphs.end != work.poem.caret or work.poem.has_pin(typing) { return [] }
+  if typing.glyphs.end > work.poem.caret or work.poem.has_pin(typing) { return [] }
 
   room = work.room_for(typing.letters) else return []
-  stem = work.poem.typed[typing.glyphs.start..typing.glyphs.end].map(typed => typed.glyph)
+
+  // This runs on to the caret, since an apostrophe isn't part of a word until a letter follows it.
+  stem = work.poem.typed[typing.glyphs.start..work.poem.caret].map(typed => typed.glyph)
   words_starting(work.source.value, room, stem, max_count).map(word => {
     Completion { word: glyphs.join(word), rest: unicode.lower(glyphs.join(word[stem.size..])) }
   })
