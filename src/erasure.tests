@@ -13,6 +13,10 @@ test "well isn't we'll, and it's isn't its" {
   expect blackout.text(erasure_of("its end, it’s so", "it's")) == "███ ████ it’s ██"
 }
 
+test "a dotless i finds its capital" {
+  expect blackout.text(erasure_of("Irmak akar", "ırmak")) == "Irmak ████"
+}
+
 test "a pinned word doesn't shift to make room, until it's freed" {
   var work = erasure_of("season of light and sea", "sea")
   expect work.toggle_pin()
