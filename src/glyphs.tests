@@ -15,6 +15,19 @@ test "case, Latin accents and the long s don't matter" {
   expect keys("ΟΔΟΣ") == keys("οδος")
 }
 
+test "every letter matches its capital and its small form" {
+  var apart = ""
+  for code in 0..0x20000 {
+    char = Char.of(u32(code)) else continue
+    if not unicode.is_letter(char) { continue }
+    for other in [unicode.upper_char(char), unicode.lower_char(char), unicode.title_char(char)] {
+      if other != char and keys("{other}") != keys("{char}") { apart.add("{char}{other} ") }
+    }
+  }
+
+  expect apart == ""
+}
+
 test "a mark in another script makes another letter" {
   expect keys("й") != keys("и")
   expect keys("कि") != keys("का")
