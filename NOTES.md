@@ -20,8 +20,8 @@
 7. My poem isn't lost when I leave, and saving it never overwrites anyone else's.
 
 ## Other rules
-- Letters match whatever their case. Accents are ignored on a to z, and ſ is an s. The page shows
-  its own spelling, and the poem keeps mine.
+- Letters match whatever their case. Accents are ignored on a to z, ſ is an s and ı is an i. The
+  page shows its own spelling, and the poem keeps mine.
 - My punctuation shows on the page only where the page has the same mark right after that letter.
 - An apostrophe between letters is inside a word, and a hyphen ends one. So "we'll" isn't the whole
   word "well", though it can lend its letters.

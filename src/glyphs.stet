@@ -95,7 +95,8 @@ fn key_of(cluster: Str) -> Text {
   if is_apostrophe(cluster) { return "'" }
 
   // A Greek iota below a letter folds differently once it's apart from it, so that comes first.
-  folded = unicode.fold_simple(unicode.nfd(cluster))
+  // Folding leaves the Turkish ı alone, though its capital is I.
+  folded = unicode.fold_simple(unicode.nfd(cluster)).replace("ı", "i")
   if folded.get(0) is some(base) and base.is_letter() {
     folded.first_bytes(1).lower_ascii()
   } else {
