@@ -17,6 +17,12 @@ test "a dotless i finds its capital" {
   expect blackout.text(erasure_of("Irmak akar", "ırmak")) == "Irmak ████"
 }
 
+test "a Hindi word is found once its missing virama is put in" {
+  var work = erasure_of("यह सत्य है", "सत|य")
+  work.apply(:insert("\u{94d}"))
+  expect work.poem.text() == "सत्य" and work.stuck_at() is none
+}
+
 test "a pinned word doesn't shift to make room, until it's freed" {
   var work = erasure_of("season of light and sea", "sea")
   expect work.toggle_pin()
