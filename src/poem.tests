@@ -64,3 +64,34 @@ test "any edits leave the caret inside the poem" (steps: List<(Edit, Motion)>) {
     expect poem.caret <= poem.typed.size
   }
 }
+
+// Pieces that Unicode joins to what's beside them, and some that it doesn't.
+table Joining | text: Str {
+  consonant   | "त"
+  syllable    | "कि"
+  half_form   | "स्"
+  virama      | "\u{94d}"
+  bengali     | "ক্ষ"
+  joiner      | "\u{200d}"
+  non_joiner  | "\u{200c}"
+  jamo        | "\u{1112}"
+  jamo_vowel  | "\u{1161}"
+  hangul      | "한"
+  thai        | "น้ำ"
+  accent      | "\u{301}"
+  latin       | "e"
+  space       | " "
+  line        | "\n"
+}
+
+test "a poem's characters depend on its text, and not on how it was typed" (
+  turns: [(Joining, Motion, Motion?); 12],
+) {
+  var poem = Poem.new()
+  for (piece, motion, deletion) in turns {
+    poem.apply(:insert(piece.text))
+    poem.move_caret(motion)
+    if deletion is some(how_far) { poem.apply(:delete(how_far)) }
+    expect poem.glyphs() == glyphs.split(poem.text())
+  }
+}
