@@ -22,6 +22,8 @@
 ## Other rules
 - Letters match whatever their case. Accents are ignored on a to z, ſ is an s and ı is an i. The
   page shows its own spelling, and the poem keeps mine.
+- Joined consonants such as त्य are a letter each. A vowel sign that's typed at the start of a line
+  is punctuation, and doesn't join a letter that's later put in front of it.
 - My punctuation shows on the page only where the page has the same mark right after that letter.
 - An apostrophe between letters is inside a word, and a hyphen ends one. So "we'll" isn't the whole
   word "well", though it can lend its letters.

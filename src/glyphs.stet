@@ -35,7 +35,7 @@ const tab_width = 8
 // that can't be seen are left out.
 pub fn split(text: Str) -> List<Glyph> {
   var glyphs = List<Glyph>(), column = 0
-  for cluster in unicode.graphemes(printable(text)) {
+  for cluster in clusters(printable(text)) {
     (shown, count) = if cluster == "\t" {
       (" ", tab_width - column % tab_width)
     } else {
@@ -48,6 +48,32 @@ pub fn split(text: Str) -> List<Glyph> {
   }
 
   glyphs
+}
+
+// Unicode's graphemes, except that joined consonants such as त्य are a letter each. Otherwise an
+// edit could join the letters on either side of the caret, and leave the caret inside one.
+fn clusters(text: Str) -> List<Str> {
+  var found = List<Str>()
+  for grapheme in unicode.graphemes(text) {
+    var start = 0
+    for (at, char) in unicode.char_indices(grapheme) {
+      if at > 0 and stands_alone(char) {
+        found.push(grapheme[start..at])
+        start = at
+      }
+    }
+
+    found.push(grapheme[start..])
+  }
+
+  found
+}
+
+// Some letters only ever add to another, such as a Hangul vowel or the Thai ำ.
+fn stands_alone(char: Char) -> Bool {
+  unicode.is_letter(char)
+    and unicode.char_width(char) > 0
+    and unicode.grapheme_count("a{char}") == 2
 }
 
 fn printable(text: Str) -> Text {

@@ -38,6 +38,11 @@ test "a letter is the same whether its accents are typed with it or after it" {
   expect keys(unicode.nfd(letter)) == keys(letter)
 }
 
+test "joined consonants are a letter each, but a syllable is one" {
+  expect split("स्त्री").map(glyph => glyph.text) == ["स्", "त्", "री"]
+  expect split(each("น้ำ", "ｶﾞ", unicode.nfd("한"))).size == 1
+}
+
 test "an invisible character doesn't make another letter" {
   expect keys("می\u{200c}خواهم") == keys("میخواهم")
   expect keys("葛\u{e0100}") == keys("葛")

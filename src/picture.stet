@@ -1,5 +1,6 @@
 // The blacked-out page as a picture, for printing.
 import markup
+import unicode
 import ./blackout { Cell }
 import ./erasure { Erasure }
 import ./glyphs { Span }
@@ -31,10 +32,13 @@ pub fn svg(work: Erasure) -> Text {
   picture.xml()
 }
 
+// Text that's left showing, and the column that it starts at.
+data Ink { column: Int, text: Text }
+
 // Each glyph gets its own position, so that no font can move it. One stroke of the marker runs
 // across the spaces between words, until it meets something that's kept.
 fn row_shapes(cells: [Cell], top: Int) -> List<Html> {
-  var shapes = List<Html>(), strokes = List<Span>(), column = 0, is_marker_down = false
+  var inks = List<Ink>(), strokes = List<Span>(), column = 0, is_marker_down = false
   for cell in cells {
     match cell {
       :bar(width) => {
@@ -46,7 +50,7 @@ fn row_shapes(cells: [Cell], top: Int) -> List<Html> {
       :kept(glyph) => {
         if glyph.has_ink() {
           is_marker_down = false
-          shapes.push("<text x='{left_of(column)}' y='{top + baseline}'>{glyph.text}</text>\n")
+          add_ink(edit inks, Ink { column, text: glyph.text })
         }
 
         column += glyph.width
@@ -54,7 +58,22 @@ fn row_shapes(cells: [Cell], top: Int) -> List<Html> {
     }
   }
 
-  shapes + strokes.map(stroke => bar(stroke, top))
+  inks.map(ink => lettering(ink, top)) + strokes.map(stroke => bar(stroke, top))
+}
+
+// Joined consonants such as त्य stay together, since a font draws them as one shape.
+fn add_ink(edit inks: List<Ink>, take next: Ink) {
+  if edit inks.last() is some(last)
+      and last.column + unicode.display_width(last.text) == next.column
+      and unicode.grapheme_count(last.text + next.text) == 1 {
+    last.text.add(next.text)
+  } else {
+    inks.push(next)
+  }
+}
+
+fn lettering(ink: Ink, top: Int) -> Html {
+  "<text x='{left_of(ink.column)}' y='{top + baseline}'>{ink.text}</text>\n"
 }
 
 fn bar(columns: Span, top: Int) -> Html {

@@ -17,6 +17,12 @@ test "kept letters are in their columns, and the covered ones aren't in the file
   ]
 }
 
+test "joined consonants are drawn together, unless something comes between them" {
+  expect shapes("सत्य", "सत्य") == ["<text x='48' y='65'>स</text>", "<text x='60' y='65'>त्य</text>"]
+  expect shapes(each("त् य", "त्कय"), "त्य")[..2]
+    == ["<text x='48' y='65'>त्</text>", "<text x='72' y='65'>य</text>"]
+}
+
 test "markup on the page is escaped" {
   expect shapes("a<&", "a<&")[1..]
     == ["<text x='60' y='65'>&lt;</text>", "<text x='72' y='65'>&amp;</text>"]
