@@ -11,6 +11,7 @@ const look = "\x0f"
 const save = "\x13"
 const new_poem = "\x0e"
 const home = "\x1b[H"
+const word_left = "\x1b[1;5D"
 const page_down = "\x1b[6~"
 const shift_left = "\x1b[1;2D"
 
@@ -112,6 +113,11 @@ test "the page follows the poem, and can be scrolled by hand" {
   expect frame_after(tall, "omega").text().contains("lines 43–62 of 62")
   expect frame_after(tall, page_down).text().contains("lines 9–28 of 62")
   expect frame_after(tall, "{page_down}f").text().contains("lines 1–20 of 62")
+}
+
+test "the page follows a word that's moved with the caret at its start" {
+  tall = "first omega\n" + "x\n".repeat(60) + "omega"
+  expect frame_after(tall, "first omega{word_left}{forward}").text().contains("lines 43–62 of 62")
 }
 
 test "a narrow terminal scrolls the page sideways, and doesn't wrap it" {
