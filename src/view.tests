@@ -11,6 +11,7 @@ const look = "\x0f"
 const save = "\x13"
 const new_poem = "\x0e"
 const home = "\x1b[H"
+const right = "\x1b[C"
 const word_left = "\x1b[1;5D"
 const page_down = "\x1b[6~"
 const shift_left = "\x1b[1;2D"
@@ -118,6 +119,17 @@ test "the page follows the poem, and can be scrolled by hand" {
 test "the page follows a word that's moved with the caret at its start" {
   tall = "first omega\n" + "x\n".repeat(60) + "omega"
   expect frame_after(tall, "first omega{word_left}{forward}").text().contains("lines 43–62 of 62")
+}
+
+test "a word that's just been pinned, freed or moved is in sight, wherever the caret is in it" {
+  gap = "\n" + "x\n".repeat(40)
+  page = "first{gap}omega{gap}{"x ".repeat(40)}omega{gap}omega{gap}last"
+  caret = "{word_left}{word_left}" + right.repeat(each(0..=5))
+  action = each(pin, pin + pin, forward, forward + forward, forward + back, forward + look)
+  frame = frame_after(page, "first omega last{caret}{action}", each((80, 24), (40, 14)))
+
+  // At these sizes, the page is above the poem.
+  expect frame.text().cut_text("Poem").0.contains("omega")
 }
 
 test "a narrow terminal scrolls the page sideways, and doesn't wrap it" {
