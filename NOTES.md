@@ -40,6 +40,8 @@
   An accent that I add to a pinned letter keeps the pin, unless it makes a different letter.
 - A word moves to the next whole word in that direction if there is one, and otherwise to close
   letters. It never moves so far that a letter that was placed no longer fits.
+- The page scrolls to the letter before the caret, or to a word that's just been pinned, freed or
+  moved.
 - The words that remain stop where the rest of the poem would have no room. Each is listed once,
   but the count includes repeats.
 - Ctrl-C, closing the terminal and SIGTERM save too. If saving on the way out fails, the page and

@@ -22,11 +22,14 @@ pub const margin = 1
 const rows_of_context = 4
 const columns_of_context = 12
 
-// The page's first row and column on the screen. Scrolling by hand stops it following the caret.
-pub data Viewport { top: Int = 0, left: Int = 0, follows_caret: Bool = true }
+// What the page scrolls to keep in sight. That's nothing once it's been scrolled by hand.
+pub type Follows = caret | word_at_caret | nothing
+
+// The page's first row and column on the screen.
+pub data Viewport { top: Int = 0, left: Int = 0, follows: Follows = :caret }
 
 pub fn Viewport.scroll(edit self, columns: Int, rows: Int) {
-  self = Viewport { top: @top + rows, left: @left + columns, follows_caret: false }
+  self = Viewport { top: @top + rows, left: @left + columns, follows: :nothing }
 }
 
 pub fn show(current: App, edit viewport: Viewport, width: ui.Length) {
@@ -50,14 +53,20 @@ pub fn show(current: App, edit viewport: Viewport, width: ui.Length) {
 
 // This runs in every pass, so a second call must change nothing.
 fn Viewport.fit(edit self, work: Erasure, columns: Int, rows: Int) {
-  if @follows_caret {
-    spot = work.place_before_caret().map(place => work.source.spots[place])
+  if @follows is not :nothing {
+    word_end = if @follows is :word_at_caret { end_of_word_at_caret(work) } else { none }
+    spot = (word_end else work.place_before_caret()).map(place => work.source.spots[place])
     @top = scrolled_to(@top, spot?.row else 0, rows, rows_of_context)
     @left = scrolled_to(@left, spot?.column else 0, columns, columns_of_context)
   }
 
   @top = @top.clamp(0, max(work.source.rows.size - rows, 0))
   @left = @left.clamp(0, max(work.source.width - columns, 0))
+}
+
+fn end_of_word_at_caret(work: Erasure) -> Size? {
+  word = try work.poem.word_at_caret()
+  work.places.get(word.letters.end - 1)
 }
 
 fn scrolled_to(first: Int, target: Int, size: Int, wanted_context: Int) -> Int {

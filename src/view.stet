@@ -31,7 +31,11 @@ fn State.obey(edit self, command: keys.Command) -> Bool {
   match command {
     :act(action) => {
       @app.act(action)
-      if action is not :change_look { @viewport.follows_caret = true }
+      match action {
+        :change_look => {}
+        :toggle_pin | :move_word(_) => @viewport.follows = :word_at_caret
+        else => @viewport.follows = :caret
+      }
     }
     :scroll(columns, rows) => @viewport.scroll(columns, rows)
     :quit => ui.quit()
