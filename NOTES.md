@@ -7,6 +7,18 @@
   so the mark goes on the first letter that has no room before it, and not on the pinned word.
 - **May a poem that can't be found be saved?** Taken as yes, since losing it would be worse. The
   poem is saved whole, the page shows the part that was found, and the writer is told so.
+- **Should the poem be saved as it's typed?** Taken as no, since every save takes a new number. So
+  SIGKILL loses it, and so does a second `kill -INT` while keys are queued. A draft file would cure
+  that, but the toy would then have to replace files.
+- **Should a folder that can't be written to be refused at the start?** Taken as no, so that trying
+  the toy writes nothing. But the writer learns of it only when she saves, and loses her poem if she
+  just closes the terminal.
+- **Are right-to-left pages wanted?** Taken as no. The poem is found and the saved text is right,
+  but the picture draws each line from left to right, with Arabic letters unjoined.
+- **Is æ two letters, and are œ and ß?** Taken as no, since spelling them out would change the page.
+  So "caesar" doesn't find "Cæsar" whole, and nor is a word whole if it's hyphenated across lines.
+- **Is a wrapped letter in its "original position"?** Taken as yes, for a page with a line over 100
+  columns. The alternative is a picture as wide as the longest paragraph.
 
 ## Rules that must always hold
 1. Every letter that I see on the blacked-out page is the source's own, in its original position,
