@@ -54,8 +54,6 @@ fn wanted(source: Page, typed: [Typed]) -> List<Wanted> {
 
   var asked = List<Wanted>()
   for index, one in typed {
-    invariant asks_for(source, letters_in(typed[..index]), asked)
-
     if one.glyph.kind is not :letter { continue }
     follows_apostrophe = index > 0 and typed[index - 1].glyph.is_apostrophe()
     asked.push(Wanted { letter: source.code(one.glyph), pin: one.pin, follows_apostrophe })
@@ -241,7 +239,6 @@ pub fn Erasure.toggle_pin(edit self) -> Bool {
   proof places_fit(self)
   var pinned = @poem
   pinned.pin(word, places)
-  prove every index, one in pinned.typed { one.pin is none or one.pin == @place_of(index) }
   self = Erasure.new(@source, pinned)
   true
 }

@@ -132,6 +132,7 @@ pub fn latest(page: [Int], poem: [Wanted], known: [Size]) -> List<Size> {
   limits = ceilings(page, poem)
   var places = copy known, place: Int = page.size
   for index in reverse 0..known.size {
+    // The letters move one at a time, last first, and it's a placement after each.
     invariant places.size == known.size and is_placement(page, poem, places)
     invariant place == if index == known.size { page.size } else { places[index] }
 
