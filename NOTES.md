@@ -1,24 +1,7 @@
 # Notes
 
 ## Open questions about the spec
-- **Is punctuation a "letter"?** Taken as no. Only letters and digits have to be found, so a comma
-  never stops a poem.
-- **Which letter "can't be placed" when words don't fit before a pin?** The pin is taken as settled,
-  so the mark goes on the first letter that has no room before it, and not on the pinned word.
-- **May a poem that can't be found be saved?** Taken as yes, since losing it would be worse. The
-  poem is saved whole, the page shows the part that was found, and the writer is told so.
-- **Should the poem be saved as it's typed?** Taken as no, since every save takes a new number. So
-  SIGKILL loses it, and so does a second `kill -INT` while keys are queued. A draft file would cure
-  that, but the toy would then have to replace files.
-- **Should a folder that can't be written to be refused at the start?** Taken as no, so that trying
-  the toy writes nothing. But the writer learns of it only when she saves, and loses her poem if she
-  just closes the terminal.
-- **Are right-to-left pages wanted?** Taken as no. The poem is found and the saved text is right,
-  but the picture draws each line from left to right, with Arabic letters unjoined.
-- **Is æ two letters, and are œ and ß?** Taken as no, since spelling them out would change the page.
-  So "caesar" doesn't find "Cæsar" whole, and nor is a word whole if it's hyphenated across lines.
-- **Is a wrapped letter in its "original position"?** Taken as yes, for a page with a line over 100
-  columns. The alternative is a picture as wide as the longest paragraph.
+None.
 
 ## Rules that must always hold
 1. Every letter that I see on the blacked-out page is the source's own, in its original position,
@@ -34,19 +17,24 @@
 ## Other rules
 - Letters match whatever their case. Accents are ignored on a to z, ſ is an s and ı is an i. The
   page shows its own spelling, and the poem keeps mine.
+- æ, œ and ß are a letter each, so "caesar" doesn't find "Cæsar" whole. Nor is a word whole if it's
+  hyphenated across lines.
 - Joined consonants such as त्य are a letter each. A vowel sign that's typed at the start of a line
   is punctuation, and doesn't join a letter that's later put in front of it.
-- My punctuation shows on the page only where the page has the same mark right after that letter.
+- Only letters and digits have to be found, so a comma never stops a poem. My punctuation shows on
+  the page only where the page has the same mark right after that letter.
 - An apostrophe between letters is inside a word, and a hyphen ends one. So "we'll" isn't the whole
   word "well", though it can lend its letters.
 - The page keeps its lines, and a narrow terminal scrolls it. But if any line is over 100 columns,
   the page is wrapped at 72, once, as it's loaded. That's on the screen and in the picture: the
-  saved text keeps the source's own lines.
+  saved text keeps the source's own lines. A wrapped letter counts as in its original position.
 - In the page and the poem, tabs become spaces, ligatures such as ﬁ are spelled out, and invisible
   characters are dropped. One that's attached to a letter, such as a joiner, stays with it but
   doesn't affect what it matches. A page with no letters is refused.
 - A whole word wins however far down the page it is. Otherwise closeness is weighed against using up
   the page, and two of my words are kept from running together if that costs little.
+- If words don't fit before a pin, the mark goes on the first letter that has no room, and not on
+  the pinned word.
 - Past a letter that can't be placed, only pinned words show, and no words are offered.
 - A pin holds letters. Ones that I add to a pinned word are free, and Ctrl-P frees the whole word.
   An accent that I add to a pinned letter keeps the pin, unless it makes a different letter.
@@ -60,6 +48,8 @@
   then the poem are printed, and the exit code is 1 unless a signal ended the program. After a
   signal, the toy first catches up with the keys that it has read, for up to ten minutes.
 - A key that runs into a bug is undone, and the poem stays as it was.
+- A poem that's only partly found is saved whole. Its page shows the part that was found, and I'm
+  told so.
 - A blank poem isn't saved, and nor is one that the last save's three files still hold. Pins aren't
   saved.
 - A save that fails partway leaves the files that it wrote, and the next one takes a new number.
