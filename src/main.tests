@@ -62,6 +62,24 @@ test "a page that's missing, isn't text or has no letters is refused" {
   expect main() == 1 and Log.lines[2].contains("has no letters")
 }
 
+test "a folder that can't be made is refused before the screen is taken over" {
+  run_as_written()
+  folder = each("page.txt", "page.txt/poems")
+  Env.arguments = ["page.txt", "--out", folder]
+  Fs.write_file("page.txt", "call me")
+  Stdin.after(1s, "call\x11")
+  expect main() == 1 and not Terminal.has_set_mode and Stdout.out.is_empty()
+  expect Log.lines is [line] and line.contains(folder) and line.contains("--out")
+  expect Fs.files["page.txt"] == "call me"
+}
+
+test "a bad page is reported before a bad folder" {
+  Env.arguments = ["missing.txt", "--out", "page.txt"]
+  Fs.write_file("page.txt", "call me")
+  expect main() == 1
+  expect Log.lines == ["erasure: can't read the page: \"missing.txt\": no such file or folder"]
+}
+
 test "the poem is saved however the writer leaves" {
   run_as_written()
   Env.arguments = ["--out", "group"]
