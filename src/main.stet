@@ -26,6 +26,9 @@ Options is cli.Cli { page as "PAGE", out as "-o --out FOLDER" }
 // The program only ever adds files, so it can't harm the source page or anyone's saved poem.
 claim never uses files except [io.read_text, io.list_names, io.make_folders, io.save_new]
 
+// Nobody starts writing until the calls that a save needs have worked.
+claim before terminal.full_screen(_, _) { io.list_names returned _ and io.save_new returned _ }
+
 const sample: Str = embed "sample.txt"
 
 // How long the program has to finish after a signal such as SIGTERM. That's long, since it can't

@@ -1,4 +1,5 @@
 // These tests run the real main on a fake terminal. Time is simulated, so waiting takes no time.
+import file_details
 import sim
 import sockets { FakeSignals }
 import system { FakeDisk, FakeEnv, FakeLog, FakeStdin, FakeStdout }
@@ -71,6 +72,42 @@ test "a folder that can't be made is refused before the screen is taken over" {
   expect main() == 1 and not Terminal.has_set_mode and Stdout.out.is_empty()
   expect Log.lines is [line] and line.contains(folder) and line.contains("--out")
   expect Fs.files["page.txt"] == "call me"
+}
+
+type Obstacle = is_file | unlistable | unwritable | unenterable | no_renames | room_for(Int)
+
+test "if she may start writing, her poem can be saved, and otherwise the folder is left alone" {
+  run_as_written()
+  Env.arguments = ["page.txt", "--out", "group"]
+  Fs.write_file("page.txt", "call me the sea\n".repeat(each(1, 300)))
+  obstacle: Obstacle = each(
+    :is_file,
+    :unlistable,
+    :unwritable,
+    :unenterable,
+    :no_renames,
+    :room_for(each(0, 1, 100, 10_000, 100_000)),
+  )
+
+  Fs.write_file(if obstacle is :is_file { "group" } else { "group/notes.txt" }, "hers")
+  match obstacle {
+    :is_file => {}
+    :unlistable => file_details.chmod("group", 0o300)
+    :unwritable => file_details.chmod("group", 0o500)
+    :unenterable => file_details.chmod("group", 0o600)
+    :no_renames => for _ in 0..9 { Disk.publish.answer_next(:failed(:denied)) }
+    :room_for(bytes) => Fs.free_bytes = bytes
+  }
+
+  before = copy Fs.files
+  Stdin.after(1s, "call\x11")
+  exit_code = main()
+  if Terminal.has_set_mode {
+    expect exit_code == 0 and Fs.files["group/poem-001.txt"] == "call\n"
+  } else {
+    expect exit_code == 1 and Fs.files == before
+    expect Log.lines is [line] and line.contains("group") and line.contains("--out")
+  }
 }
 
 test "a bad page is reported before a bad folder" {
