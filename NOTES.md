@@ -12,7 +12,9 @@ None.
 5. As many of my words as possible are whole words of the page, and the rest are pieced together
    from nearby letters.
 6. A word that I'm offered really fits at the caret.
-7. My poem isn't lost when I leave, and saving it never overwrites anyone else's.
+7. My poem isn't lost when I leave.
+8. If the toy lets me start writing, it could save in my folder when it started.
+9. No file that was in the folder, or that another member saves there, is ever replaced or removed.
 
 ## Other rules
 - Letters match whatever their case. Accents are ignored on a to z, ſ is an s and ı is an i. The
@@ -44,6 +46,9 @@ None.
   moved.
 - The words that remain stop where the rest of the poem would have no room. Each is listed once,
   but the count includes repeats.
+- A bad page is reported first, then a bad folder, and then a missing terminal. The refusal of a
+  folder is one line on standard error, with its name, the reason and `--out`. A folder that the
+  toy has made stays, even if nothing is saved in it.
 - Ctrl-C, closing the terminal and SIGTERM save too. If saving on the way out fails, the page and
   then the poem are printed, and the exit code is 1 unless a signal ended the program. After a
   signal, the toy first catches up with the keys that it has read, for up to ten minutes.

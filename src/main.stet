@@ -4,8 +4,10 @@
 import cli
 import io
 import screen_io { ScreenIo }
+import sockets
 import tasks
 import terminal
+import unix
 import extra/term_ui as ui
 import ./app { App }
 import ./blackout
@@ -23,8 +25,16 @@ data Options {
 
 Options is cli.Cli { page as "PAGE", out as "-o --out FOLDER" }
 
-// The program only ever adds files, so it can't harm the source page or anyone's saved poem.
-claim never uses files except [io.read_text, io.list_names, io.make_folders, io.save_new]
+// The program replaces no file, so it can't harm the source page or anyone's saved poem. It removes
+// only a file that it has made, or that holds just what it tried to write under that name.
+claim never uses files except [io.read_text, io.list_names, io.make_folders, io.save_new, io.remove]
+
+claim before io.remove(removed, _) {
+  io.save_new(removed) returned _ or any io.save_new(tried, written) failed _ {
+    tried == removed
+      and any io.read_text(file, _) returned found { file == removed and found == written }
+  }
+}
 
 // Nobody starts writing until the calls that a save needs have worked.
 claim before terminal.full_screen(_, _) { io.list_names returned _ and io.save_new returned _ }
@@ -38,6 +48,13 @@ const time_to_stop = 10m
 fn load(file: cli.File?) -> Page {
   named = file else return Page.new(sample)
   Page.new(io.read_text(named.path()))
+}
+
+// Returns the signal that arrived meanwhile, if any. It has to wait, or the trial file would stay.
+fn try_folder(folder: Path, work: Erasure) -> unix.SignalKind? {
+  sockets.until_signal([:int, :term, :hup, :quit], 5s, () => {
+    as_cleanup(() => shelf.try_out(folder, work))
+  }).1
 }
 
 type LastSave = no_poem | saved(Text) | failed(io.Error)
@@ -102,6 +119,18 @@ fn main() -> u8 {
 
   folder: Path = if options.out is some(named) { named.path() } else { "poems" }
   var state = State { app: App.new(source, folder) }, last_save = LastSave.no_poem
+  received = try_folder(folder, state.app.work) catch e {
+    return io.report(
+      1,
+      "erasure: can't save poems in {io.error(folder, e.reason)}. Choose another folder with --out.",
+    )
+  }
+
+  if received is some(signal) {
+    Signals.exit_with_signal(signal)
+    return 1
+  }
+
   ending = run_on_screen(edit state, edit last_save) catch e {
     tell(last_save, state.app.work)
     return io.report(1, "erasure: can't use the terminal: {e}")

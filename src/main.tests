@@ -133,25 +133,34 @@ test "the poem is saved however the writer leaves" {
   expect Fs.files["group/poem-001.page.txt"].starts_with("Call me ████████ ")
 }
 
+// The disk fills up once the toy has started, and before the first key.
+fn main_as_disk_fills() -> u8 {
+  tasks.all(
+    () => main(),
+    () => {
+      _ = tasks.sleep(500ms)
+      Fs.free_bytes = 0
+    },
+  ).0
+}
+
 test "a poem that can't be saved is printed" {
   run_as_written()
-  Fs.free_bytes = 0
   Stdin.after(1s, "call me\x11")
-  expect main() == 1 and Stdout.out.contains("Call me ████████ ")
+  expect main_as_disk_fills() == 1 and Stdout.out.contains("Call me ████████ ")
   expect Stdout.out.ends_with("█\n\ncall me\n")
 }
 
 test "a poem that can't be saved is printed after SIGTERM too" {
   run_as_written()
-  Fs.free_bytes = 0
   Stdin.after(1s, "call me")
   Signals.after(2s, :term)
-  expect main() == 1 and Stdout.out.contains("Call me ████████ ")
+  expect main_as_disk_fills() == 1 and Stdout.out.contains("Call me ████████ ")
   expect Stdout.out.ends_with("█\n\ncall me\n")
 }
 
-// Stands for a bug that a key runs into: a save that's made in the first two seconds panics.
-type BuggyDisk { until: Moment }
+// Stands for a bug that a key runs into: a save that's made between these times panics.
+type BuggyDisk { from: Moment, until: Moment }
 
 BuggyDisk is Fs {
   forward begin,
@@ -166,7 +175,7 @@ BuggyDisk is Fs {
     remove
 
   fn list(self, at: system.At) -> Fs.list {
-    if Clock.now() < @until { panic("a bug") }
+    if @from <= Clock.now() < @until { panic("a bug") }
     Fs.list(at)
   }
 }
@@ -176,7 +185,7 @@ test "a panic costs only its own key, and the poem is still saved" {
   sim.allow_panics(1)
   Stdin.after(1s, "call\x13 me")
   Stdin.after(3s, "\x11")
-  with Fs = BuggyDisk { until: Clock.now() + 2s } { expect main() == 0 }
+  with Fs = BuggyDisk { from: Clock.now() + 500ms, until: Clock.now() + 2s } { expect main() == 0 }
   expect Fs.files["poems/poem-001.txt"] == "call me\n" and not Fs.files.has("poems/poem-002.txt")
 }
 
@@ -206,21 +215,19 @@ test "a poem that can't be saved is still in sight when its page is a whole chap
   run_as_written()
   Env.arguments = ["page.txt"]
   Fs.write_file("page.txt", "call me the sea\n".repeat(3000))
-  Fs.free_bytes = 0
   Stdin.after(1s, "Sea, me!\x11")
-  expect main() == 1 and last_screenful().has("Sea, me!")
+  expect main_as_disk_fills() == 1 and last_screenful().has("Sea, me!")
 }
 
 test "however she leaves, nothing is printed after a poem that can't be saved" (prose: Text) {
   run_as_written()
   Env.arguments = ["page.txt"]
   Fs.write_file("page.txt", "sea {prose}")
-  Fs.free_bytes = 0
   Stdin.after(1s, "Sea,\rme!")
   match each("\x11", "\x03", "SIGTERM") {
     "SIGTERM" => Signals.after(2s, :term)
     key => Stdin.after(2s, key)
   }
 
-  expect main() == 1 and Stdout.out.ends_with("Sea,\nme!\n")
+  expect main_as_disk_fills() == 1 and Stdout.out.ends_with("Sea,\nme!\n")
 }

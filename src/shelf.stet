@@ -1,6 +1,7 @@
 // The folder that poems are saved in, which a whole group may share. Each save takes a number of
 // its own, so no file is ever replaced, and a page is never paired with another draft's poem.
 import io
+import uuid
 import ./blackout
 import ./erasure { Erasure }
 import ./picture
@@ -35,6 +36,24 @@ pub fn Shelf.save(edit self, work: Erasure) -> Text? {
   io.save_new("{@folder}/{name}.page.svg", svg)
   @latest = name
   name
+}
+
+// Fails unless `work` could be saved in the folder now. It makes the calls that a save does, on a
+// trial file that's as large as the page's two files.
+pub fn try_out(folder: Path, work: Erasure) {
+  io.make_folders(folder)
+  _ = io.list_names(folder)
+
+  name = ".trial-{uuid.v4(Random.bytes(16))}"
+  trial: Path = "{folder}/{name}"
+  contents = "{name}\n{blackout.text(work)}\n{picture.svg(work)}"
+  io.save_new(trial, contents) catch e {
+    // If only its last sync failed, the file is there.
+    if holds(trial, contents) { io.remove(trial) }
+    fail e
+  }
+
+  io.remove(trial)
 }
 
 // A file that can't be read, for whatever reason, is no use to the writer.

@@ -74,3 +74,36 @@ test "whatever became of the last save, the next one leaves all three files whol
   name = shelf.save(work) else panic("there's a poem")
   expect endings.map(ending => io.read("poems/{name}.{ending}")) == originals
 }
+
+test "a trial that meets a failing sync leaves the folder as it was" {
+  Fs.write_file("poems/poem-001.txt", "hers")
+  before = copy Fs.files
+  Fs.syncs_before_failure = each(0..4)
+  expect try_out("poems", erasure_of(prose, "")) fails io.Error { reason: :other, .. }
+  expect Fs.files == before
+}
+
+test "whatever the disk does, a trial costs nobody the poem that she's saving" {
+  (_, name) = simulate(
+    () => tasks.all(
+      () => try_out("poems", erasure_of(prose, "")) catch io.Error(_) {},
+      () => {
+        var shelf = Shelf.new("poems")
+        shelf.save(erasure_of(prose, "two")) catch io.Error(_) { none }
+      },
+    )
+  )
+
+  if name is some(saved) {
+    expect Fs.files["poems/{saved}.txt"] == "two\n"
+    expect Fs.files.has("poems/{saved}.page.txt") and Fs.files.has("poems/{saved}.page.svg")
+  }
+}
+
+test "a file that has the trial's name is left alone" {
+  for _ in 0..2 { Random.bytes.answer_next(List.filled(16, u8(0))) }
+  name = "poems/.trial-{uuid.v4(Random.bytes(16))}"
+  Fs.write_file(name, "hers")
+  expect try_out("poems", erasure_of(prose, "")) fails io.Error { reason: :exists, .. }
+  expect Fs.files[name] == "hers"
+}
