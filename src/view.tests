@@ -49,6 +49,20 @@ test "the first letter that can't be placed is marked, with the reason" {
   expect screen_after("sea{pin} light").contains("No “i” is left around the pinned words.")
 }
 
+fn status_after(text: Str, typed: Str) -> Text {
+  frame_after(text, typed).text().lines()[22].trim_end()
+}
+
+test "the status names the marked letter's word and line" {
+  page = "the sea was calm"
+  expect status_after(page, "the\r\rcalm lake")
+    == "No “l” is left on the page. It's in “lake”, on line 3."
+  expect status_after(page, "\x1b[200~the Breeze's{"\ra".repeat(7)}\x1b[201~")
+    == "This page has no “B”. It's in “Breeze's”, on line 1."
+  expect status_after(page, "was{pin}{home}calm ")
+    == "No “c” is left around the pinned words. It's in “calm”, on line 1."
+}
+
 test "a pinned word is marked on the page and in the poem" {
   expect text_in(frame_after(prose, "the sea{pin}"), page_view.pinned) == "seasea"
   expect screen_after(pin).contains("Put the caret on a word first.")
