@@ -124,3 +124,19 @@ pub fn words_in(page: [Seen]) -> List<List<Seen>> {
 
   words
 }
+
+// The word that the letter at `index` is in, as it's written.
+pub fn word_around(all: [Seen], index: Int) -> Text {
+  var start = index, end = index
+  while is_in_word(all, start - 1) { start -= 1 }
+  while is_in_word(all, end) { end += 1 }
+  all[start..end].map(seen => seen.text).join("")
+}
+
+fn is_in_word(all: [Seen], index: Int) -> Bool {
+  seen = all.get(index) else return false
+  seen.is_letter
+    or (seen.key == "'"
+      and all.get(index - 1)?.is_letter == true
+      and all.get(index + 1)?.is_letter == true)
+}

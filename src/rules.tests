@@ -114,6 +114,20 @@ fn Game.check(self) {
   @check_letters(showing)
   sights.check_picture(@work(), @page, showing)
   @check_offers()
+  @check_status(@state.app.trouble() else "")
+}
+
+// Spaces are left out, since the screen may wrap the status.
+fn Game.check_status(self, shown: Str) {
+  index = letter_indexes(@poem).get(placeable_count(@page, @poem)) else {
+    expect not shown.contains("“")
+    return
+  }
+
+  line = @poem[..index].count(seen => seen.text == "\n") + 1
+  expect shown.contains("“{@poem[index].text}”")
+  unspaced = shown.replace(" ", "").replace("\n", "")
+  expect unspaced.contains("It'sin“{model.word_around(@poem, index)}”,online{line}.")
 }
 
 // Which of the page's characters the saved text has. Every other one has a bar as wide as it is.
@@ -172,6 +186,9 @@ fn Game.check_screen(self, size: (Int, Int), scroll: (Int, Int) = (0, 0)) {
     sights.check_screen(frame, state, @page, showing, covered)
     state.app.act(:change_look)
   }
+
+  // Changing the look has cleared any notice, which would hide the status.
+  @check_status(sights.render(edit state, size).text())
 }
 
 fn Game.check_mark_on_screen(self) {
