@@ -15,6 +15,7 @@ None.
 7. My poem isn't lost when I leave.
 8. If the toy lets me start writing, it could save in my folder when it started.
 9. No file that was in the folder, or that another member saves there, is ever replaced or removed.
+10. The word and line that the status names are those of the marked letter.
 
 ## Other rules
 - Letters match whatever their case. Accents are ignored on a to z, ſ is an s and ı is an i. The
@@ -37,6 +38,8 @@ None.
   the page, and two of my words are kept from running together if that costs little.
 - If words don't fit before a pin, the mark goes on the first letter that has no room, and not on
   the pinned word.
+- After saying why a letter can't be placed, the status adds `It's in “WORD”, on line N.` Lines are
+  counted from 1 as I typed them, blank ones included. It wraps, to at most a third of the screen.
 - Past a letter that can't be placed, only pinned words show, and no words are offered.
 - A pin holds letters. Ones that I add to a pinned word are free, and Ctrl-P frees the whole word.
   An accent that I add to a pinned letter keeps the pin, unless it makes a different letter.

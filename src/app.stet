@@ -124,9 +124,16 @@ fn App.save_and_tell(edit self) -> Bool {
   true
 }
 
-// Says which letter can't be placed and why, if there is one.
+// Says which letter can't be placed, why, and where it is in the poem, if there is one.
 pub fn App.trouble(self) -> Text? {
   index = try @work.stuck_at()
+  written = @work.poem
+  word = written.words().first_where(one => one.glyphs.has(index))
+    else panic("every letter is in a word")
+  "{@why_stuck(index)} It's in “{written.text_of(word.glyphs)}”, on line {written.line_of(index)}."
+}
+
+fn App.why_stuck(self, index: Size) -> Text {
   (typed, source) = (@work.poem.typed, @work.source)
   letter = typed[index].glyph
   if not source.letters.has(source.value.code(letter)) {

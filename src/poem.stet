@@ -54,6 +54,11 @@ pub fn Poem.letters_before_caret(self) -> Size {
   @typed[..@caret].count(typed => typed.glyph.kind is :letter)
 }
 
+// Lines are counted from 1 as they were typed, however they wrap.
+pub fn Poem.line_of(self, index: Size) -> Int {
+  @typed[..index].count(typed => typed.glyph.kind is :line_break) + 1
+}
+
 // The word that the caret is in or touches, or else the one before it.
 pub fn Poem.word_at_caret(self) -> Word? {
   claim if result is some(word) { @has_word(word) }

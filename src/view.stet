@@ -22,9 +22,11 @@ const stuck_letter = Style { ..warning, reverse: true }
 // This runs several times for each key, so the state may change only inside a handler.
 pub fn show(edit state: State) {
   ui.intercept_keys(event => state.obey(keys.command_for(event) else return false))
-  ui.with_size((columns, _) => panes(edit state, columns))
-  status_line(state.app)
-  ui.label(keys.reminder, style: quiet)
+  ui.with_size((columns, rows) => {
+    panes(edit state, columns)
+    status_line(state.app, rows)
+    ui.label(keys.reminder, style: quiet)
+  })
 }
 
 fn State.obey(edit self, command: keys.Command) -> Bool {
@@ -123,7 +125,11 @@ fn draw_poem(edit frame: Frame, work: Erasure) {
   }
 }
 
-fn status_line(current: App) {
+fn status_line(current: App, screen_rows: Size) {
   if not current.notice.is_empty() { return ui.text(current.notice) }
-  ui.label(current.trouble() else "", style: warning)
+
+  // This wraps to show a whole word, but mustn't push the poem off the screen.
+  ui.column(height: :at_most(screen_rows.ceil_div(3)), () => {
+    ui.text(current.trouble() else "", style: warning)
+  })
 }

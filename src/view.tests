@@ -63,6 +63,12 @@ test "the status names the marked letter's word and line" {
     == "No “c” is left around the pinned words. It's in “calm”, on line 1."
 }
 
+test "the status wraps for a long word, but leaves room for the poem" {
+  word = "z".repeat(200)
+  expect screen_after(word).replace("\n", "").replace(" ", "").contains("“{word}”,online1.")
+  expect screen_after("\x1b[200~{word.repeat(15)}\x1b[201~").contains("││ zzz")
+}
+
 test "a pinned word is marked on the page and in the poem" {
   expect text_in(frame_after(prose, "the sea{pin}"), page_view.pinned) == "seasea"
   expect screen_after(pin).contains("Put the caret on a word first.")
