@@ -79,6 +79,9 @@ table Joining | text: Str {
   hangul      | "한"
   thai        | "น้ำ"
   accent      | "\u{301}"
+  vowel_sign  | "ि"
+  thai_vowel  | "ำ"
+  tab         | "\t"
   latin       | "e"
   space       | " "
   line        | "\n"
@@ -94,4 +97,32 @@ test "a poem's characters depend on its text, and not on how it was typed" (
     if deletion is some(how_far) { poem.apply(:delete(how_far)) }
     expect poem.glyphs() == glyphs.split(poem.text())
   }
+}
+
+// Every character of the first two planes, which have all of the signs and accents.
+fn characters() -> List<Char> {
+  List.filled_by(0x20000, code => Char.of(u32(code))).filter_map(c => c)
+}
+
+test "any character is read the same way if what's beside it is typed afterwards" {
+  var misread = List<Text>()
+  for char in characters() {
+    for (first, then) in [("{char}", "क"), ("1", "{char}")] {
+      var poem = poem_of("|{first}")
+      poem.apply(:insert(then))
+      if poem.glyphs() != glyphs.split(poem.text()) { misread.push(poem.text()) }
+    }
+  }
+
+  expect misread == []
+}
+
+test "a pasted sign is kept, and joined to what's before it, except after a tab or a line's end" {
+  unjoined = characters().filter(char => {
+    var poem = Poem.new()
+    poem.apply(:insert("क{char}ि"))
+    not poem.text().ends_with("ि") or poem.glyphs().any(glyph => glyph.text == "ि")
+  })
+
+  expect unjoined == "\t\n\u{b}\u{c}\r\u{85}\u{2028}\u{2029}".char_list()
 }
