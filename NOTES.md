@@ -22,8 +22,7 @@ None.
   page shows its own spelling, and the poem keeps mine.
 - æ, œ and ß are a letter each, so "caesar" doesn't find "Cæsar" whole. Nor is a word whole if it's
   hyphenated across lines.
-- Joined consonants such as त्य are a letter each. A vowel sign that's typed at the start of a line
-  is punctuation, and doesn't join a letter that's later put in front of it.
+- Joined consonants such as त्य are a letter each.
 - Only letters and digits have to be found, so a comma never stops a poem. My punctuation shows on
   the page only where the page has the same mark right after that letter.
 - An apostrophe between letters is inside a word, and a hyphen ends one. So "we'll" isn't the whole

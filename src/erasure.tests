@@ -23,12 +23,13 @@ test "a Hindi word is found once its missing virama is put in" {
   expect work.poem.text() == "सत्य" and work.stuck_at() is none
 }
 
-test "a vowel sign that's typed before its letter doesn't leave a poem that can't be found" {
+test "a vowel sign that's typed before its letter is refused, and can be typed after it" {
   var work = erasure_of("कि सत्य", "ि")
   work.move_caret(:line_start)
   work.apply(:insert("क"))
-  is_found = work.stuck_at() is none and blackout.text(work) == "कि ███"
-  expect (work.poem.text() == "कि" and is_found) or work.poem.text() == "क"
+  expect work.poem.text() == "क"
+  work.apply(:insert("ि"))
+  expect work.stuck_at() is none and blackout.text(work) == "कि ███"
 }
 
 test "a pinned word doesn't shift to make room, until it's freed" {

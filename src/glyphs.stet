@@ -50,14 +50,24 @@ pub fn split(text: Str) -> List<Glyph> {
   glyphs
 }
 
-// Unicode's graphemes, except that joined consonants such as त्य are a letter each. Otherwise an
-// edit could join the letters on either side of the caret, and leave the caret inside one.
+// Like `split`, but without a sign that has nothing to sit on, as at the start of a line. In a
+// poem, that would belong to any letter that was later put in front of it.
+pub fn split_typed(text: Str) -> List<Glyph> {
+  split(text).filter(glyph => not joins_letter(glyph.text))
+}
+
+fn joins_letter(text: Str) -> Bool { unicode.grapheme_count("a{text}") == 1 }
+
+// Unicode's graphemes, except that a letter takes in only its own signs, so joined consonants such
+// as त्य are a letter each. Otherwise an edit could join the letters on either side of the caret,
+// and leave the caret inside one.
 fn clusters(text: Str) -> List<Str> {
   var found = List<Str>()
   for grapheme in unicode.graphemes(text) {
-    var start = 0
+    var start = 0, has_letter = false
     for (at, char) in unicode.char_indices(grapheme) {
-      if at > 0 and stands_alone(char) {
+      has_letter = has_letter or unicode.is_letter(char)
+      if at > 0 and has_letter and stands_alone(char) {
         found.push(grapheme[start..at])
         start = at
       }
@@ -70,11 +80,7 @@ fn clusters(text: Str) -> List<Str> {
 }
 
 // Some letters only ever add to another, such as a Hangul vowel or the Thai ำ.
-fn stands_alone(char: Char) -> Bool {
-  unicode.is_letter(char)
-    and unicode.char_width(char) > 0
-    and unicode.grapheme_count("a{char}") == 2
-}
+fn stands_alone(char: Char) -> Bool { unicode.char_width(char) > 0 and not joins_letter("{char}") }
 
 fn printable(text: Str) -> Text {
   var kept = ""
@@ -84,11 +90,17 @@ fn printable(text: Str) -> Text {
       '\t' => kept.push('\t')
       '\u{fb00}'..='\u{fb06}' => kept.add(unicode.nfkc("{char}"))
       '\u{ad}' => {}  // A soft hyphen would otherwise split its word.
-      else => if not char.is_unsafe_to_print() { kept.push_char(char) }
+      else => if not char.is_unsafe_to_print() and not is_gap(char) { kept.push_char(char) }
     }
   }
 
   kept
+}
+
+// A gap, such as a zero-width space, can't be seen but would keep a sign from its letter.
+fn is_gap(char: Char) -> Bool {
+  is_unseen = unicode.char_width(char) == 0 or unicode.is_default_ignorable(char)
+  is_unseen and unicode.grapheme_count("a{char}\u{301}") == 3
 }
 
 fn glyph_of(cluster: Str) -> Glyph? {

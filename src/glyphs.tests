@@ -43,6 +43,10 @@ test "joined consonants are a letter each, but a syllable is one" {
   expect split(each("น้ำ", "ｶﾞ", unicode.nfd("한"))).size == 1
 }
 
+test "a page keeps a sign that has nothing to sit on, though a poem doesn't" {
+  expect join(split("ि\nिकि")) == "ि\nिकि" and join(split_typed("ि\nिकि")) == "\nकि"
+}
+
 test "an invisible character doesn't make another letter" {
   expect keys("می\u{200c}خواهم") == keys("میخواهم")
   expect keys("葛\u{e0100}") == keys("葛")

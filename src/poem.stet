@@ -119,7 +119,7 @@ fn Poem.insert(edit self, text: Str) {
 
   start = max(@caret - 1, 0)
   var added =
-    glyphs.split(@text_of(Span { start, end: @caret }) + text).map(glyph => Typed { glyph })
+    glyphs.split_typed(@text_of(Span { start, end: @caret }) + text).map(glyph => Typed { glyph })
   if @caret > 0
       and not added.is_empty()
       and added[0].glyph.kind is :letter
