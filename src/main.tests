@@ -133,6 +133,15 @@ test "the poem is saved however the writer leaves" {
   expect Fs.files["group/poem-001.page.txt"].starts_with("Call me ████████ ")
 }
 
+test "a pasted poem keeps its stanza breaks" {
+  run_as_written()
+  Stdin.after(
+    1s,
+    "\x1b[200~never mind{each("\n\n", "\r\r", "\r\n\r\n")}the watery world\x1b[201~\x11",
+  )
+  expect main() == 0 and Fs.files["poems/poem-001.txt"] == "never mind\n\nthe watery world\n"
+}
+
 // The disk fills up once the toy has started, and before the first key.
 fn main_as_disk_fills() -> u8 {
   tasks.all(

@@ -117,6 +117,13 @@ pub spec fn is_insertion(before: Poem, after: Poem) -> Bool {
 fn Poem.insert(edit self, text: Str) {
   claim is_insertion(old self, self)
 
+  // All of the text goes in, just as it's read, and the caret ends up after it.
+  claim {
+    again = Span { start: max(old @caret - 1, 0), end: old @caret }
+    @typed[again.start..@caret].map(one => one.glyph)
+      == glyphs.split_typed((old self).text_of(again) + text)
+  }
+
   start = max(@caret - 1, 0)
   var added =
     glyphs.split_typed(@text_of(Span { start, end: @caret }) + text).map(glyph => Typed { glyph })

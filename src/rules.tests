@@ -258,6 +258,17 @@ test "they hold for odd letters, and on a page that's wrapped" (
   game.check_words_left()
 }
 
+test "they hold for a paste, wherever the caret is" (
+  prose: [Piece; 40],
+  turns: [([Piece; 8], Motion); 3],
+) {
+  var game = Game.new(prose.map(piece => piece.text).join(""))
+  for (paste, motion) in turns {
+    game.type_text(paste.map(piece => piece.text).join(""))
+    game.take_step(:move_caret(motion))
+  }
+}
+
 // Random play seldom gets an accent right beside a pin.
 test "they hold whatever is typed beside a pinned letter" {
   var game = Game.new("a eи海ﬁ й eИ海fi eи\u{306}海fi a")
