@@ -4,6 +4,7 @@ import sim
 import sockets { FakeSignals }
 import system { FakeDisk, FakeEnv, FakeLog, FakeStdin, FakeStdout }
 import unix { FakeTerminal }
+import extra/tui
 
 with Env = FakeEnv.new(),
   Fs, Disk, FileInfo, FileControl = FakeDisk.new(),
@@ -39,6 +40,51 @@ test "output that's still unsent at the end is sent, so pasting is put back too"
   if each(true, false) { Signals.after(1s, :term) } else { Stdin.after(1s, "\x11") }
   _ = main()
   expect Stdout.out.utf8_lossy().split_text("\x1b[?2004h").last()?.contains("\x1b[?2004l") == true
+}
+
+// A terminal that takes no output between two times, and otherwise takes `delay` for each write.
+type SlowTerminal { from: Moment, until: Moment, delay: Duration = 0s }
+
+SlowTerminal is Stdout {
+  forward write, flush
+
+  fn write_unbuffered(self, data: [u8], more_ms: Int) -> Stdout.write_unbuffered {
+    is_stalled = @from <= Clock.now() < @until
+    wait = if is_stalled { @until - Clock.now() } else { @delay }
+    if tasks.sleep(wait) is not :woke { return :canceled }
+    Stdout.write_unbuffered(data, more_ms)
+  }
+}
+
+// Types a key every tenth of a second from 1s on, and returns what the terminal shows at 30s.
+fn screen_after_typing(keys: Str, slow: SlowTerminal) -> Text {
+  for index, key in keys.char_list() { Stdin.after(1s + 100ms * index, "{key}") }
+  Stdin.after(31s, "\x11")
+  tasks.all(
+    () => with Stdout = copy slow { main() },
+    () => {
+      _ = tasks.sleep(30s)
+      var pane = tui.Pane.new(80, 24, 0)
+      _ = pane.push(Stdout.out)
+      pane.frame(0).text()
+    },
+  ).1
+}
+
+test "the screen catches up, with no further key, once the terminal takes output again" {
+  run_as_written()
+  stalled = SlowTerminal { from: Clock.now() + 500ms, until: Clock.now() + 5s }
+  expect screen_after_typing("never mind", stalled).contains("│ never mind  ")
+}
+
+test "the screen ends up the same however slow the terminal" (from: u8, stall: u8, delay: u8) {
+  run_as_written()
+  expected =
+    screen_after_typing("never mind", SlowTerminal { from: Clock.now(), until: Clock.now() })
+  Stdout.out.clear()
+  start = Clock.now() + 10ms * Int(from)
+  slow = SlowTerminal { from: start, until: start + 10ms * Int(stall), delay: 2ms * Int(delay) }
+  expect screen_after_typing("never mind", slow) == expected and expected.contains("│ never mind ")
 }
 
 test "it says so if there's no terminal" {

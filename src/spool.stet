@@ -19,6 +19,9 @@ pub fn Spool.add(edit self, text: Str) {
 }
 
 pub fn Spool.mark_sent(edit self, size: Size) {
+  // More may have been added while that much was on its way.
+  claim @text == (old @text)[size..]
+
   @text = "{@text[size..]}"
   changed.wake_all()
 }
