@@ -14,6 +14,9 @@ pub data State { app: App, viewport: Viewport = Viewport {} }
 const min_side_width = 30
 const lower_height = 7
 
+// A panel's borders and one row.
+const min_panel_height = 3
+
 const quiet = Style { dim: true }
 const suggestion = Style { color: :green, bold: true }
 const warning = Style { color: :red, bold: true }
@@ -22,9 +25,9 @@ const stuck_letter = Style { ..warning, reverse: true }
 // This runs several times for each key, so the state may change only inside a handler.
 pub fn show(edit state: State) {
   ui.intercept_keys(event => state.obey(keys.command_for(event) else return false))
-  ui.with_size((columns, rows) => {
-    panes(edit state, columns)
-    status_line(state.app, rows)
+  ui.with_size((_, screen_rows) => {
+    ui.with_size((columns, rows) => panes(edit state, columns, rows))
+    status_line(state.app, screen_rows)
     ui.label(keys.reminder, style: quiet)
   })
 }
@@ -46,7 +49,7 @@ fn State.obey(edit self, command: keys.Command) -> Bool {
   true
 }
 
-fn panes(edit state: State, columns: Size) {
+fn panes(edit state: State, columns: Size, rows: Size) {
   page_width = max(state.app.work.source.width + 2 + 2 * page_view.margin, min_side_width)
   if columns >= page_width + min_side_width {
     ui.row(() => {
@@ -55,7 +58,8 @@ fn panes(edit state: State, columns: Size) {
     })
   } else {
     page_view.show(state.app, edit state.viewport, :fill)
-    ui.row(height: :fixed(lower_height), () => desk(state.app.work))
+    height = (rows - min_panel_height).clamp(min_panel_height, lower_height)
+    ui.row(height: :fixed(height), () => desk(state.app.work))
   }
 }
 

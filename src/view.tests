@@ -69,6 +69,11 @@ test "the status wraps for a long word, but leaves room for the poem" {
   expect screen_after("\x1b[200~{word.repeat(15)}\x1b[201~").contains("││ zzz")
 }
 
+test "on a small screen, a status that wraps leaves a row each of the page and the poem" {
+  screen = frame_after("the sea", "the {"z".repeat(each(1, 20, 200))}\rend", (30, 13)).text()
+  expect screen.contains("│ the sea ") and screen.contains("│ end ")
+}
+
 test "a pinned word is marked on the page and in the poem" {
   expect text_in(frame_after(prose, "the sea{pin}"), page_view.pinned) == "seasea"
   expect screen_after(pin).contains("Put the caret on a word first.")
