@@ -18,6 +18,9 @@ test "eight toys can start at once, and they leave the folder as it was" with sc
     write_file("group/poem-001.txt", "hers")
     write_file("group/notes.txt", "notes")
     before = files_on_host()
+
+    // By default a toy may be held up for seconds at each file, which is longer than these waits.
+    sim.set_max_delay(100ms)
     simulate(only: [], () => {
       for toy in List.filled_by(8, _ => start_in_group()) {
         expect has_started(toy)
