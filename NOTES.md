@@ -1,7 +1,10 @@
 # Notes
 
 ## Open questions about the spec
-None.
+1. Should leaving save an opened poem again if its draft has gone since? The ticket asks only that
+   "its file still holds it", so it isn't saved, and its pins go with the draft. Ctrl-S saves it.
+2. Should a poem open all blacked out, for reading round? It opens in the usual view, which is
+   blacked out as far as the caret, and one Ctrl-O shows the page as it was saved.
 
 ## Rules that must always hold
 1. Every letter that I see on the blacked-out page is the source's own, in its original position,
@@ -16,6 +19,10 @@ None.
 8. If the toy lets me start writing, it could save in my folder when it started.
 9. No file that was in the folder, or that another member saves there, is ever replaced or removed.
 10. The word and line that the status names are those of the marked letter.
+11. A poem that opens from a draft that agrees with it has the same words, the same pins and the
+    same blacked-out page as when it was saved.
+12. Opening a poem never loses the one that I was writing, and never changes the files that I open.
+13. Whatever a draft holds, the toy either refuses it or shows only its page's own letters, in order.
 
 ## Other rules
 - Letters match whatever their case. Accents are ignored on a to z, ſ is an s and ı is an i. The
@@ -48,15 +55,29 @@ None.
   moved.
 - The words that remain stop where the rest of the poem would have no room. Each is listed once,
   but the count includes repeats.
-- A bad page is reported first, then a bad folder, and then a missing terminal. The refusal of a
-  folder is one line on standard error, with its name, the reason and `--out`. A folder that the
-  toy has made stays, even if nothing is saved in it.
+- A bad page is reported first, then a poem that can't be opened, then a bad folder, and then a
+  missing terminal. The refusal of a folder is one line on standard error, with its name, the reason
+  and `--out`. A folder that the toy has made stays, even if nothing is saved in it.
 - Ctrl-C, closing the terminal and SIGTERM save too. If saving on the way out fails, the page and
   then the poem are printed, and the exit code is 1 unless a signal ended the program. After a
   signal, the toy first catches up with the keys that it has read, for up to ten minutes.
 - A key that runs into a bug is undone, and the poem stays as it was.
 - A poem that's only partly found is saved whole. Its page shows the part that was found, and I'm
   told so.
-- A blank poem isn't saved, and nor is one that the last save's three files still hold. Pins aren't
-  saved.
+- A blank poem isn't saved, and nor is one that the last save's four files still hold. A change to
+  the pins alone is a change.
 - A save that fails partway leaves the files that it wrote, and the next one takes a new number.
+- The draft of `NAME.txt` is `NAME.draft`, beside it. A file with any other ending has no draft.
+- A poem's file is read as a paste is, without the spaces and line breaks at its end, and the caret
+  goes to its end. It agrees with its draft, and still holds the poem, if it reads the same that way.
+  So other line endings aren't an edit, but another capital or comma is.
+- A draft that's unreadable, cut short or altered is refused, even if the poem's file was edited.
+- An opened poem is unchanged if its text and pins are as they were, apart from blanks at its end.
+  Quitting, Ctrl-N and opening another then don't save it while its file holds it, and say so. Nor
+  does Ctrl-S, if my folder has four files of its name that are just what a save would write. Once
+  a revision has been saved, it's a poem like any other.
+- The list has each file in my folder that's named `poem-`, digits and `.txt`. One that can't be
+  read is listed too, and says so. If the folder can't be listed, the status says why.
+- In the list, Home and End move too, and Ctrl-Q, Ctrl-C and Ctrl-Z work as usual. The keys that
+  write, pin or save do nothing.
+- Enter in the list saves my poem even if the other one is then refused.
