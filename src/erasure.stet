@@ -73,6 +73,25 @@ pub fn Erasure.new(take source: Frozen<Page>, take written: Poem = Poem.new()) -
   Erasure { source, poem: written, places }
 }
 
+// For a poem whose pins come from outside the program. Returns none unless they fit the page.
+pub fn Erasure.checked(take source: Frozen<Page>, take written: Poem) -> Erasure? {
+  if not check_pins(source.value, written.typed) { return none }
+  Erasure.new(source, written)
+}
+
+fn check_pins(source: Page, typed: [Typed]) -> Bool {
+  claim result == pins_fit(source, typed)
+
+  var previous = -1
+  for one in typed {
+    pin = one.pin else continue
+    if pin <= previous or source.letters.get(pin) != source.code(one.glyph) { return false }
+    previous = pin
+  }
+
+  true
+}
+
 pub fn Erasure.apply(edit self, change: Edit) {
   claim match change {
     :insert(_) => is_insertion(old @poem, @poem)

@@ -9,8 +9,10 @@ const paragraph_width = 72
 // Where a letter is. `glyph` and `word` are indexes into the page's lists of those.
 pub data Spot { glyph: Size, word: Size, row: Size, column: Size }
 
-// `letters` and `spots` are indexed by place. `letters` has each one's code, from `alphabet`.
+// `text` is just what the page was made from, so it makes the same page again. `letters` and
+// `spots` are indexed by place. `letters` has each one's code, from `alphabet`.
 pub type Page {
+  pub readonly text: Text,
   pub readonly glyphs: List<Glyph>,
   pub readonly rows: List<Span>,
   pub readonly width: Size,
@@ -58,7 +60,7 @@ pub fn Page.new(text: Str) -> Page {
   words = glyphs.words(all)
   spots = spots_in(all, rows, words)
   (letters, alphabet) = encode(spots, all)
-  Page { width: widest(all, rows), glyphs: all, rows, words, letters, spots, alphabet }
+  Page { text, width: widest(all, rows), glyphs: all, rows, words, letters, spots, alphabet }
 }
 
 fn widest(all: [Glyph], rows: [Span]) -> Int {

@@ -22,6 +22,18 @@ pub type Edit = insert(Text) | delete(Motion)
 
 pub fn Poem.new() -> Poem { Poem {} }
 
+// The caret goes at the end. Returns none if anything but a letter has a pin.
+pub fn Poem.of(take typed: List<Typed>) -> Poem? {
+  if typed.any(one => one.pin is not none and one.glyph.kind is not :letter) { return none }
+  Poem { caret: typed.size, typed }
+}
+
+// Without the spaces and line breaks that end it, and with the caret at its end.
+pub fn Poem.trimmed(self) -> Poem {
+  last = @typed.find_last_where(one => not one.glyph.text.is_blank()) else return Poem.new()
+  Poem { typed: @typed[..last + 1], caret: last + 1 }
+}
+
 pub fn Poem.glyphs(self) -> List<Glyph> { @typed.map(typed => typed.glyph) }
 
 pub fn Poem.text(self) -> Text { glyphs.join(@glyphs()) }

@@ -1,0 +1,47 @@
+// A draft is the file that lets a poem be taken up again: it has the page, the poem and its pins.
+// It's a checksum and then JSON, on one line, so that a move to another machine can't change it by
+// converting its line endings.
+import crc
+import json { Json }
+import ./erasure { Erasure }
+import ./glyphs
+import ./page { Page }
+import ./poem { Poem, Typed }
+
+// The poem is kept a character at a time, since two that were typed apart, such as the halves of a
+// flag, might be read back as one.
+data Draft { page: Text, poem: List<Character> }
+data Character { text: Text, pin: Size? = none }
+
+Draft is Json { is_saved = true }
+
+pub fn encode(work: Erasure) -> Text { with_checksum(json.encode(draft_of(work))) }
+
+// Returns none if the text has been cut short or altered. Anyone can work out a checksum, so
+// nothing that's behind it is trusted either.
+pub fn decode(text: Str) -> Erasure? {
+  body = try text.cut(' ').1
+  if text != with_checksum(body) { return none }
+  restore(try json.try_decode<Draft>(body))
+}
+
+fn with_checksum(body: Str) -> Text { "{crc.crc32(0, body)} {body}" }
+
+fn draft_of(work: Erasure) -> Draft {
+  characters =
+    work.poem.trimmed().typed.map(one => Character { text: one.glyph.text, pin: one.pin })
+  Draft { page: work.source.text, poem: characters }
+}
+
+fn restore(saved: Draft) -> Erasure? {
+  var typed = List<Typed>()
+  for character in saved.poem {
+    [glyph] = glyphs.split_typed(character.text) else return none
+    if glyph.text != character.text { return none }
+    typed.push(Typed { glyph, pin: character.pin })
+  }
+
+  source = Page.new(saved.page)
+  if source.letters.is_empty() { return none }
+  Erasure.checked(Frozen.of(source), try Poem.of(typed))
+}

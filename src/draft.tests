@@ -1,0 +1,114 @@
+import ./blackout
+import ./examples { erasure_of }
+
+const sky = "the sea and the sky and the sea"
+
+fn reopened(work: Erasure) -> Erasure { decode(encode(work)) else panic("its draft was refused") }
+
+fn pins_of(work: Erasure) -> List<Size?> { work.poem.typed.map(one => one.pin) }
+
+fn first_save() -> Erasure {
+  var work = erasure_of(sky, "the sea")
+  work.move_word(:later)
+  work
+}
+
+test "a draft gives back the poem on its page, with its pins and the caret at its end" {
+  var work = first_save()
+  work.apply(:insert(" \n\n"))
+  work.move_caret(:up)
+  again = reopened(work)
+  expect again.poem.text() == "the sea" and again.poem.caret == 7
+  expect pins_of(again) == [none, none, none, none, 21, 22, 23]
+  expect blackout.text(again) == "the ███ ███ ███ ███ ███ ███ sea"
+}
+
+// Members keep their drafts from week to week, so later versions have to read this one too.
+test "a draft that's already been saved still opens as it did" {
+  saved =
+    `3594246323 {"page":"a sea, a sea","poem":[{"text":"A"},{"text":" "},{"text":"e","pin":6}]}`
+  expect decode(saved).map(work => blackout.text(work)) == "a ████ █ █e█"
+}
+
+test "any page and poem come back the same" (prose: Text, written: Text) {
+  work = erasure_of("a{prose}", written)
+  again = reopened(work)
+  expect again.source.value == work.source.value and again.places == work.places
+  expect again.poem.text() == work.poem.text().trim_end()
+}
+
+test "a page or a poem that would read differently as plain text comes back the same" {
+  var work = erasure_of("a🇺 b\tि \u{200b}", "a|🇸 b")
+  work.apply(:insert("🇺"))
+  expect blackout.text(work).starts_with("a🇺 b")
+  expect blackout.text(reopened(work)) == blackout.text(work)
+}
+
+test "every character that a poem can have comes back" {
+  set_time_limit(120s)
+  var text = ""
+  for code in 0..0x20000 {
+    char = Char.of(u32(code)) else continue
+    text.add("\n{char}1{char}क{char} {char}.")
+  }
+
+  var work = erasure_of("z", "")
+  work.apply(:insert(text))
+  expect reopened(work).poem.typed == work.poem.typed
+}
+
+test "a draft that's cut short or altered anywhere is refused" {
+  text = encode(first_save())
+  for at in 0..text.size {
+    (before, after) = (text[..at], text[at + 1..])
+    expect decode(before) is none and decode(before + after) is none
+    for code in 0..128 {
+      other = "{Char(u8(code))}"
+      expect decode(before + other + text[at..]) is none
+      expect (decode(before + other + after) is none) == (code != text[at])
+    }
+  }
+
+  expect decode(text + each("\n", " ", "}", text)) is none
+}
+
+fn forged(prose: Str, characters: [(Str, Size?)]) -> Erasure? {
+  written = characters.map(((text, pin)) => Character { text, pin })
+  decode(with_checksum(json.encode(Draft { page: prose, poem: written })))
+}
+
+test "a draft that no save could have written is refused, whatever its checksum" {
+  expect forged("ab, ab", [("b", 1), (",", none), ("a", 2)]) is not none
+  expect forged("ab, ab", [("a", each(1, 4, 1 << 50))]) is none
+  expect forged("ab, ab", [("z", 0)]) is none and forged("ab, ab", [(",", 2)]) is none
+  expect forged("ab, ab", [("a", 2), ("b", 1)]) is none
+  expect forged("ab, ab", [("a", 2), ("a", 2)]) is none
+  expect forged("* * *", []) is none
+}
+
+test "a draft is refused if it isn't a draft, or has a character that can't be typed" {
+  expect decode(with_checksum(each("", "[]", `{"page":"a"}`))) is none
+  expect forged("ab", [(each("", "ab", "\x1b", "a\x1b", "\t", "ि"), none)]) is none
+}
+
+test "whatever a draft's pins, it's refused or shows only its page's letters, in order" (
+  prose: [Bool; 8],
+  characters: [(Bool, u8); 3],
+) {
+  text = prose.map(is_a => if is_a { "a" } else { "b" }).join("")
+  pinned = characters.map(((is_a, choice)) => {
+    (if is_a { "a" } else { "b" }, if choice % 2 == 0 { none } else { Size.of(choice % 9) })
+  })
+
+  work = forged(text, pinned) else return
+  shown = blackout.text(work).char_list()
+  expect shown.size == 8
+  for at, char in text.char_list() { expect shown[at] == '█' or shown[at] == char }
+  for (letter, pin) in pinned {
+    if pin is some(place) { expect "{shown[place]}" == letter }
+  }
+
+  if work.stuck_at() is none {
+    expect blackout.text(work).replace("█", "") == work.poem.text()
+  }
+}
