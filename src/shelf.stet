@@ -1,8 +1,9 @@
 // The folder that poems are saved in, which a whole group may share. Each save takes a number of
-// its own, so no file is ever replaced, and a page is never paired with another draft's poem.
+// its own, so no file is ever replaced, and a page is never paired with another save's poem.
 import io
 import uuid
 import ./blackout
+import ./draft
 import ./erasure { Erasure }
 import ./picture
 
@@ -12,7 +13,7 @@ pub type Shelf { pub readonly folder: Path, latest: Text? = none }
 pub fn Shelf.new(take folder: Path) -> Shelf { Shelf { folder } }
 
 // Returns the name that the files begin with, or none if there's no poem. Nothing is written if
-// the last save's files already hold this draft. Anyone may have moved or changed those since.
+// the last save's files already hold all of this. Anyone may have moved or changed those since.
 pub fn Shelf.save(edit self, work: Erasure) -> Text? {
   // A save succeeds only if this very call wrote the poem to a file, or read it back from one.
   claim if succeeds and not work.poem.text().is_blank() {
@@ -23,30 +24,47 @@ pub fn Shelf.save(edit self, work: Erasure) -> Text? {
 
   if work.poem.text().is_blank() { return none }
   poem = "{work.poem.text().trim_end()}\n"
-  (page, svg) = ("{blackout.text(work)}\n", picture.svg(work))
-  if @latest is some(last)
-      and holds("{@folder}/{last}.txt", poem)
-      and holds("{@folder}/{last}.page.txt", page)
-      and holds("{@folder}/{last}.page.svg", svg) {
-    return last
-  }
+  others = companions(work)
+  if @latest is some(last) and @has_save(last, poem, others) { return last }
 
   name = save_poem(@folder, poem)
-  io.save_new("{@folder}/{name}.page.txt", page)
-  io.save_new("{@folder}/{name}.page.svg", svg)
+  for other in others {
+    io.save_new("{@folder}/{name}.{other.ending}", other.contents)
+  }
+
   @latest = name
   name
 }
 
+// A file that's saved beside the poem's.
+data Companion { ending: Text, contents: Text }
+
+// The draft comes first, since if a save fails partway the other two can be made from it.
+fn companions(work: Erasure) -> List<Companion> {
+  [
+    Companion { ending: "draft", contents: draft.encode(work) },
+    Companion { ending: "page.txt", contents: "{blackout.text(work)}\n" },
+    Companion { ending: "page.svg", contents: picture.svg(work) },
+  ]
+}
+
+fn Shelf.has_save(self, name: Str, poem: Str, others: [Companion]) -> Bool {
+  for other in others {
+    if not holds("{@folder}/{name}.{other.ending}", other.contents) { return false }
+  }
+
+  holds("{@folder}/{name}.txt", poem)
+}
+
 // Fails unless `work` could be saved in the folder now. It makes the calls that a save does, on a
-// trial file that's as large as the page's two files.
+// trial file that's as large as the draft and the page's two files.
 pub fn try_out(folder: Path, work: Erasure) {
   io.make_folders(folder)
   _ = io.list_names(folder)
 
   name = ".trial-{uuid.v4(Random.bytes(16))}"
   trial: Path = "{folder}/{name}"
-  contents = "{name}\n{blackout.text(work)}\n{picture.svg(work)}"
+  contents = "{name}\n{companions(work).map(other => other.contents).join("")}"
   io.save_new(trial, contents) catch e {
     // If only its last sync failed, the file is there.
     if holds(trial, contents) { io.remove(trial) }

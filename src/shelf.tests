@@ -14,6 +14,15 @@ test "a poem is saved with its page, as text and as a picture" {
   expect io.read_text("poems/poem-001.page.svg").starts_with("<svg")
 }
 
+test "a poem is saved with its draft, and a change to its pins alone is saved again" {
+  var shelf = Shelf.new("poems"), work = erasure_of(prose, "two")
+  expect shelf.save(work) == "poem-001"
+  expect work.toggle_pin()
+  expect shelf.save(work) == "poem-002" and Fs.files.size == 8
+  expect Fs.files["poems/poem-001.page.txt"] == Fs.files["poems/poem-002.page.txt"]
+  expect draft.decode(io.read_text("poems/poem-002.draft"))?.poem == work.poem
+}
+
 test "a blank poem isn't saved, and a draft is saved again only if it has changed" {
   var shelf = Shelf.new("poems"), work = erasure_of("one one", "one")
   expect shelf.save(erasure_of(prose, " \n")) is none and Fs.files.is_empty()
@@ -52,15 +61,16 @@ test "whatever the disk does, a save that succeeds has its own poem and page" {
     poem = members_poems[member]
     expect Fs.files["poems/{name}.txt"] == "{poem}\n"
     expect Fs.files["poems/{name}.page.txt"].contains(poem)
+    expect Fs.files["poems/{name}.draft"] == draft.encode(erasure_of(prose, poem))
   }
 }
 
-test "whatever became of the last save, the next one leaves all three files whole" {
+test "whatever became of the last save, the next one leaves all four files whole" {
   var shelf = Shelf.new("poems")
   work = erasure_of(prose, "two")
   expect shelf.save(work) == "poem-001"
 
-  endings = ["txt", "page.txt", "page.svg"]
+  endings = ["txt", "draft", "page.txt", "page.svg"]
   originals = endings.map(ending => io.read("poems/poem-001.{ending}"))
   file: Path = "poems/poem-001.{each(endings)}"
   match each("removed", "emptied", "rewritten", "not text", "all removed") {
@@ -73,6 +83,12 @@ test "whatever became of the last save, the next one leaves all three files whol
 
   name = shelf.save(work) else panic("there's a poem")
   expect endings.map(ending => io.read("poems/{name}.{ending}")) == originals
+}
+
+test "a trial needs room for the draft too" {
+  work = erasure_of("sea ".repeat(1000), "")
+  Fs.free_bytes = blackout.text(work).size + picture.svg(work).size + 1000
+  expect try_out("poems", work) fails io.Error { reason: :full, .. }
 }
 
 test "a trial that meets a failing sync leaves the folder as it was" {
