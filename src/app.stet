@@ -2,6 +2,7 @@
 import ./choosing { Direction }
 import ./erasure { Erasure }
 import ./glyphs { Word }
+import ./opening { Opened }
 import ./page { Page }
 import ./poem { Edit, Motion }
 import ./shelf { Shelf }
@@ -31,16 +32,28 @@ pub type Action =
   | start_new_poem
 
 // `shifted` and `notice` are about the latest action, and are empty if there's nothing to say.
+// `has_just_opened` says that it opened a poem, whose trouble is then told after the notice.
 pub type App {
   pub readonly work: Erasure,
   pub readonly look: Look = :working,
   pub readonly shifted: List<Word> = [],
   pub readonly notice: Text = "",
+  pub readonly has_just_opened: Bool = false,
+  starting_page: Frozen<Page>,
   shelf: Shelf,
 }
 
 pub fn App.new(take source: Page, take folder: Path) -> App {
-  App { work: Erasure.new(Frozen.of(source)), shelf: Shelf.new(folder) }
+  starting_page = Frozen.of(source)
+  App { work: Erasure.new(starting_page), starting_page, shelf: Shelf.new(folder) }
+}
+
+// This replaces the poem without saving it.
+pub fn App.open(edit self, files: opening.Files) {
+  Opened { file, work, draft } = opening.open(files, @starting_page)
+  name = file.name() else panic("a file that was read has a name")
+  (@work, @look, @has_just_opened) = (work, :working, true)
+  @notice = "Opened {name}{draft.remark}."
 }
 
 pub fn App.act(edit self, action: Action) {
@@ -56,6 +69,7 @@ pub fn App.act(edit self, action: Action) {
 
   @notice.clear()
   @shifted.clear()
+  @has_just_opened = false
   match action {
     :write(change) => @write(change)
     :move_caret(motion) => @work.move_caret(motion)
@@ -65,7 +79,7 @@ pub fn App.act(edit self, action: Action) {
     :change_look => @look = next_look(@look)
     :save => _ = @save_and_tell()
     :start_new_poem => if @save_and_tell() {
-      (@work, @look) = (Erasure.new(@work.source), :working)
+      (@work, @look) = (Erasure.new(@starting_page), :working)
     }
   }
 }

@@ -1,17 +1,9 @@
 import ./blackout
-import ./examples { erasure_of }
-
-const sky = "the sea and the sky and the sea"
+import ./examples { erasure_of, first_save }
 
 fn reopened(work: Erasure) -> Erasure { decode(encode(work)) else panic("its draft was refused") }
 
 fn pins_of(work: Erasure) -> List<Size?> { work.poem.typed.map(one => one.pin) }
-
-fn first_save() -> Erasure {
-  var work = erasure_of(sky, "the sea")
-  work.move_word(:later)
-  work
-}
 
 test "a draft gives back the poem on its page, with its pins and the caret at its end" {
   var work = first_save()

@@ -11,3 +11,10 @@ pub fn erasure_of(page_text: Str, poem: Str) -> Erasure {
   for _ in glyphs.split(after else "") { work.move_caret(:left) }
   work
 }
+
+// "the sea", with "sea" moved to the end of its page and pinned there.
+pub fn first_save() -> Erasure {
+  var work = erasure_of("the sea and the sky and the sea", "the sea")
+  work.move_word(:later)
+  work
+}

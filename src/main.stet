@@ -1,4 +1,4 @@
-// erasure [PAGE] [--out FOLDER]
+// erasure [PAGE] [--open POEM] [--out FOLDER]
 //
 // Finds a poem, as it's typed, in a page of someone else's prose.
 import cli
@@ -12,6 +12,7 @@ import extra/term_ui as ui
 import ./app { App }
 import ./blackout
 import ./erasure { Erasure }
+import ./opening
 import ./page { Page }
 import ./shelf
 import ./spool { Output, Spool, Spooled }
@@ -20,10 +21,13 @@ import ./view { State }
 // Finds a poem, as you type it, in a page of someone else's prose.
 data Options {
   page: cli.File?,  // a text file, or else the opening of Moby-Dick
+  open: cli.File?,  // a saved poem to start with
   out: cli.File?,   // where to save poems, or else in ./poems
 }
 
-Options is cli.Cli { page as "PAGE", out as "-o --out FOLDER" }
+Options is cli.Cli {
+  page as "PAGE", open as "--open POEM", out as "-o --out FOLDER"
+}
 
 // The program replaces no file, so it can't harm the source page or anyone's saved poem. It removes
 // only a file that it has made, or that holds just what it tried to write under that name.
@@ -48,6 +52,14 @@ const time_to_stop = 10m
 fn load(file: cli.File?) -> Page {
   named = file else return Page.new(sample)
   Page.new(io.read_text(named.path()))
+}
+
+fn files_of(poem: cli.File) -> opening.Files {
+  if poem.text().ends_with(".txt") and poem.setting().with_extension("draft") is some(beside) {
+    return opening.Files { poem: poem.path(), draft: "{beside}" }
+  }
+
+  opening.Files { poem: poem.path(), draft: none }
 }
 
 // Returns the signal that arrived meanwhile, if any. It has to wait, or the trial file would stay.
@@ -119,6 +131,10 @@ fn main() -> u8 {
 
   folder: Path = if options.out is some(named) { named.path() } else { "poems" }
   var state = State { app: App.new(source, folder) }, last_save = LastSave.no_poem
+  if options.open is some(poem) {
+    state.app.open(files_of(poem)) catch e { return io.report(1, "erasure: can't open {e}") }
+  }
+
   received = try_folder(folder, state.app.work) catch e {
     return io.report(
       1,

@@ -28,6 +28,13 @@ pub fn Poem.of(take typed: List<Typed>) -> Poem? {
   Poem { caret: typed.size, typed }
 }
 
+// Reads a file's text as if it were pasted, and trims it.
+pub fn Poem.read(text: Str) -> Poem {
+  var pasted = Poem.new()
+  pasted.insert(text)
+  pasted.trimmed()
+}
+
 // Without the spaces and line breaks that end it, and with the caret at its end.
 pub fn Poem.trimmed(self) -> Poem {
   last = @typed.find_last_where(one => not one.glyph.text.is_blank()) else return Poem.new()

@@ -130,10 +130,14 @@ fn draw_poem(edit frame: Frame, work: Erasure) {
 }
 
 fn status_line(current: App, screen_rows: Size) {
-  if not current.notice.is_empty() { return ui.text(current.notice) }
+  if not current.notice.is_empty() and not current.has_just_opened {
+    return ui.text(current.notice)
+  }
+
+  notice = if current.has_just_opened { "{current.notice} " } else { "" }
 
   // This wraps to show a whole word, but mustn't push the poem off the screen.
   ui.column(height: :at_most(screen_rows.ceil_div(3)), () => {
-    ui.text(current.trouble() else "", style: warning)
+    ui.styled_text([Run { text: notice }, Run { text: current.trouble() else "", style: warning }])
   })
 }

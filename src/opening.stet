@@ -1,0 +1,56 @@
+// Takes up a saved poem. What opens depends on the draft that's beside it.
+import io
+import ./draft
+import ./erasure { Erasure }
+import ./page { Page }
+import ./poem { Poem }
+
+// `draft` is where the poem's draft would be, if a file of that name can have one.
+pub data Files { poem: Path, draft: Path? }
+
+// What became of the draft. `remark` follows the poem's name in the status.
+pub table Match | remark: Str {
+  agrees        | ""
+  edited        | " without pins: it was edited after it was saved"
+  missing       | " on this page: it has no draft"
+}
+
+pub data Opened { file: Path, work: Erasure, draft: Match }
+
+pub type Refusal = unreadable(io.Error) | damaged_draft(Path)
+
+pub Refusal is Shown {
+  fn text(self) -> LogLine {
+    match self {
+      :unreadable(e) => "{e}"
+      :damaged_draft(file) => "{file.display()}: it's been cut short or altered"
+    }
+  }
+}
+
+pub fn open(files: Files, starting_page: Frozen<Page>) -> Opened {
+  text = io.read_text(files.poem) catch e { fail Refusal.unreadable(e) }
+  (work, how) = take_up(Poem.read(text), read_draft(files), starting_page)
+  Opened { file: files.poem, work, draft: how }
+}
+
+// Returns none only if there's no draft.
+fn read_draft(files: Files) -> Erasure? {
+  file = try files.draft
+  text = io.read_text(file) catch e {
+    if e.reason is :missing { return none }
+    fail Refusal.unreadable(e)
+  }
+
+  draft.decode(text) else fail Refusal.damaged_draft(file)
+}
+
+fn take_up(
+  take written: Poem,
+  take saved: Erasure?,
+  starting_page: Frozen<Page>,
+) -> (Erasure, Match) {
+  work = saved else return (Erasure.new(starting_page, written), :missing)
+  if work.poem.text() == written.text() { return (work, :agrees) }
+  (Erasure.new(work.source, written), :edited)
+}

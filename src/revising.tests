@@ -1,0 +1,192 @@
+// These tests run whole toys on one simulated machine, which save poems and take them up again.
+import tasks
+import extra/tui
+import server/scenarios { HostProcess, main_host, read_file, start_command, write_file }
+import ./main
+
+const pin = "\x10"
+const forward = "\x06"
+const look = "\x0f"
+const save = "\x13"
+const new_poem = "\x0e"
+const quit = "\x11"
+const home = "\x1b[H"
+
+fn on_new_machine(story: fn()) {
+  scenarios.run(main.main, autostart: false, () => {
+    write_file("sky.txt", "the sea and the sky and the sea")
+    write_file("calm.txt", "the sea was calm")
+    story()
+  })
+}
+
+fn start(arguments: Str) -> HostProcess {
+  toy = start_command(arguments, has_terminal: true)
+  _ = tasks.sleep(1s)
+  toy
+}
+
+fn press(toy: HostProcess, keys: Str) {
+  toy.type_text(keys)
+  _ = tasks.sleep(1s)
+}
+
+fn leave(toy: HostProcess, keys: Str = "") {
+  toy.type_text(keys + quit)
+  expect toy.wait_for_exit(5s) == 0
+}
+
+fn make_first_save() { leave(start("sky.txt"), "the sea{forward}") }
+
+fn frame_of(toy: HostProcess) -> tui.Frame {
+  var pane = tui.Pane.new(80, 24, 0)
+  _ = pane.push(toy.terminal_output())
+  pane.frame(0)
+}
+
+// The first row of the page or of the poem, which are side by side.
+fn first_row(toy: HostProcess, panel: Int) -> Text {
+  frame_of(toy).text().lines()[1].replace("││", "│").split_text("│").list()[panel].trim()
+}
+
+fn poem_of(toy: HostProcess) -> Text { first_row(toy, 2) }
+
+// This presses Ctrl-O to see the page all blacked out, which clears the status.
+fn page_of(toy: HostProcess) -> Text {
+  press(toy, look)
+  page = first_row(toy, 1).replace("▇", "█")
+  press(toy, look + look)
+  page
+}
+
+fn status_of(toy: HostProcess) -> Text {
+  below =
+    frame_of(toy).text().lines().split_where(row => row.contains("─")).last() else panic("rows")
+  below[..below.size - 1].map(row => row.trim()).join(" ")
+}
+
+fn styled(toy: HostProcess, has_style: fn(tui.Style) -> Bool) -> Text {
+  frame_of(toy).runs()[1].filter(run => has_style(run.style)).map(run => run.text).join("")
+}
+
+// These show twice: on the page, and then in the poem.
+fn pinned_in(toy: HostProcess) -> Text { styled(toy, style => style.underline) }
+
+fn files() -> Map<Text, List<u8>> { main_host().edit_disk(disk => copy disk.files) }
+
+fn saved_names() -> List<Text> {
+  files().keys().filter(name => name.starts_with("poems/")).sorted()
+}
+
+fn remove(name: Str) {
+  main_host().edit_disk(disk => { _ = disk.files.swap_remove(name) })
+}
+
+fn cut_first_draft() {
+  whole = files()["poems/poem-001.draft"]
+  write_file("poems/poem-001.draft", whole[..whole.size / 2])
+}
+
+test "a poem opens on its own page with its pins, though the page's file has gone" with scenarios {
+  on_new_machine(() => {
+    make_first_save()
+    remove("sky.txt")
+    toy = start("--open poems/poem-001.txt")
+    expect status_of(toy) == "Opened poem-001.txt." and pinned_in(toy) == "seasea"
+    expect page_of(toy) == "the ███ ███ ███ ███ ███ ███ sea"
+
+    before = files()
+    leave(toy, pin)
+    expect read_file("poems/poem-002.page.txt") == "the sea ███ ███ ███ ███ ███ ███\n"
+    expect before.all((name, contents) => files()[name] == contents)
+  })
+}
+
+test "two saves that differ only in their pins open with their own" with scenarios {
+  on_new_machine(() => {
+    leave(start("sky.txt"), "the sea{save}{pin}{save}")
+    expect saved_names().size == 8
+    ending = each("txt", "page.txt")
+    expect files()["poems/poem-001.{ending}"] == files()["poems/poem-002.{ending}"]
+    expect pinned_in(start("--open poems/poem-001.txt")) == ""
+    expect pinned_in(start("--open poems/poem-002.txt")) == "seasea"
+  })
+}
+
+test "a word that's partly pinned, and a poem that's stuck, open as they were" with scenarios {
+  on_new_machine(() => {
+    leave(start("calm.txt"), "sea{pin}s{new_poem}was{pin}{home}calm ")
+    first = start("--open poems/poem-001.txt")
+    expect poem_of(first) == "seas" and pinned_in(first) == "seasea"
+    expect page_of(first) == "███ sea ██s ████"
+
+    second = start("--open poems/poem-002.txt")
+    expect status_of(second)
+      == "Opened poem-002.txt. No “c” is left around the pinned words. It's in “calm”, on line 1."
+    expect styled(second, style => style.reverse) == "c" and page_of(second) == "███ ███ was ████"
+  })
+}
+
+test "an edited poem opens on its draft's page, without pins" with scenarios {
+  on_new_machine(() => {
+    make_first_save()
+    write_file("poems/poem-001.txt", "sea sky")
+    toy = start("calm.txt --open poems/poem-001.txt")
+    expect status_of(toy) == "Opened poem-001.txt without pins: it was edited after it was saved."
+    expect pinned_in(toy) == "" and page_of(toy) == "███ sea ███ ███ sky ███ ███ ███"
+    press(toy, save)
+    expect read_file("poems/poem-002.txt") == "sea sky\n"
+  })
+}
+
+test "a poem with no draft opens on the starting page" with scenarios {
+  on_new_machine(() => {
+    make_first_save()
+    remove("poems/poem-001.draft")
+    toy = start("calm.txt --open poems/poem-001.txt")
+    expect status_of(toy) == "Opened poem-001.txt on this page: it has no draft."
+    expect page_of(toy) == "the sea ███ ████"
+  })
+}
+
+test "only a .txt file has a draft" with scenarios {
+  on_new_machine(() => {
+    make_first_save()
+    name = each("poem-001", "poem-001.md")
+    write_file("poems/{name}", "the sea")
+    expect status_of(start("calm.txt --open poems/{name}"))
+      == "Opened {name} on this page: it has no draft."
+  })
+}
+
+test "Ctrl-N goes back to the starting page, and saves go to --out" with scenarios {
+  on_new_machine(() => {
+    make_first_save()
+    toy = start("calm.txt --open poems/poem-001.txt --out mine")
+    press(toy, ".{new_poem}")
+    expect poem_of(toy) == "Type a poem." and first_row(toy, 1) == "the sea was calm"
+    expect read_file("mine/poem-001.txt") == "the sea.\n" and saved_names().size == 4
+  })
+}
+
+test "a bad poem or draft is reported after a bad page, and before a bad folder" with scenarios {
+  on_new_machine(() => {
+    make_first_save()
+    cut_first_draft()
+    before = files()
+    (arguments, problem) = each(
+      (
+        "--open poems/poem-001.txt",
+        `can't open "poems/poem-001.draft": it's been cut short or altered`,
+      ),
+      ("--open missing.txt --out sky.txt", `can't open "missing.txt": no such file or folder`),
+      ("gone.txt --open missing.txt", `can't read the page: "gone.txt": no such file or folder`),
+    )
+
+    expect scenarios.run_command(arguments)
+      == scenarios.CommandResult { exit_code: 1, stderr: "erasure: {problem}\n" }
+    toy = start(arguments)
+    expect toy.wait_for_exit(5s) == 1 and not toy.terminal_output().contains("\x1b")
+    expect files() == before
+  })
+}
