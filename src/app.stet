@@ -52,6 +52,7 @@ pub fn App.new(take source: Page, take folder: Path) -> App {
 pub fn App.open(edit self, files: opening.Files) {
   Opened { file, work, draft } = opening.open(files, @starting_page)
   name = file.name() else panic("a file that was read has a name")
+  @shelf.set_origin(file, work)
   (@work, @look, @has_just_opened) = (work, :working, true)
   @notice = "Opened {name}{draft.remark}."
 }
@@ -62,9 +63,11 @@ pub fn App.act(edit self, action: Action) {
     @work.poem.typed == old @work.poem.typed
   }
 
-  // A poem is cleared away only if saving it didn't fail.
+  // A poem is cleared away only if saving it didn't fail, or the file it came from still holds it.
   claim if action is :start_new_poem {
-    @work.poem.typed == old @work.poem.typed or Shelf.save returned _
+    @work.poem.typed == old @work.poem.typed
+      or Shelf.save returned _
+      or Shelf.still_in returned some(_)
   }
 
   @notice.clear()
@@ -77,8 +80,9 @@ pub fn App.act(edit self, action: Action) {
     :toggle_pin => @toggle_pin()
     :move_word(direction) => @move_word(direction)
     :change_look => @look = next_look(@look)
-    :save => _ = @save_and_tell()
-    :start_new_poem => if @save_and_tell() {
+    :save => _ = @save_and_tell(:asked)
+    :start_new_poem => if @save_and_tell(:moving_on) {
+      @shelf.clear_origin()
       (@work, @look) = (Erasure.new(@starting_page), :working)
     }
   }
@@ -120,16 +124,23 @@ fn App.move_word(edit self, direction: Direction) {
   @notice = "Moved and pinned."
 }
 
+// Moving on is quitting, starting a new poem or opening another.
+pub type Occasion = asked | moving_on
+
 // Returns what to tell the writer, or none if there's no poem to save.
-pub fn App.save(edit self) -> Text? {
+pub fn App.save(edit self, occasion: Occasion) -> Text? {
+  if occasion is :moving_on and @shelf.still_in(@work) is some(file) {
+    return "That poem is still in {file.display()}."
+  }
+
   name = try @shelf.save(@work)
   caution = if @work.stuck_at() is none { "" } else { " Only part of the poem was found." }
   "Saved {@shelf.folder.display()}/{name}.txt and its page.{caution}"
 }
 
 // Returns false if the save failed.
-fn App.save_and_tell(edit self) -> Bool {
-  message = @save() catch e {
+fn App.save_and_tell(edit self, occasion: Occasion) -> Bool {
+  message = @save(occasion) catch e {
     @notice = "Not saved: {e}"
     return false
   }

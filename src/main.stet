@@ -31,7 +31,14 @@ Options is cli.Cli {
 
 // The program replaces no file, so it can't harm the source page or anyone's saved poem. It removes
 // only a file that it has made, or that holds just what it tried to write under that name.
-claim never uses files except [io.read_text, io.list_names, io.make_folders, io.save_new, io.remove]
+claim never uses files except [
+  io.read_text,
+  io.stat,
+  io.list_names,
+  io.make_folders,
+  io.save_new,
+  io.remove,
+]
 
 claim before io.remove(removed, _) {
   io.save_new(removed) returned _ or any io.save_new(tried, written) failed _ {
@@ -104,10 +111,10 @@ fn run_and_save(edit state: State, edit last_save: LastSave) -> ui.Ending {
 }
 
 fn save_on_leaving(edit current: App) -> LastSave {
-  // Unless a save went through, the caller is told that it failed.
-  claim result is :failed(_) or shelf.Shelf.save returned _
+  // Unless a save went through or wasn't needed, the caller is told that it failed.
+  claim result is :failed(_) or shelf.Shelf.save returned _ or shelf.Shelf.still_in returned some(_)
 
-  message = current.save() catch e { return :failed(e) }
+  message = current.save(:moving_on) catch e { return :failed(e) }
   :saved(message else return :no_poem)
 }
 

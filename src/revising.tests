@@ -96,7 +96,9 @@ test "a poem opens on its own page with its pins, though the page's file has gon
     expect page_of(toy) == "the ███ ███ ███ ███ ███ ███ sea"
 
     before = files()
-    leave(toy, pin)
+    leave(toy, save)
+    expect files() == before and saved_names().size == 4
+    leave(start("--open poems/poem-001.txt"), pin)
     expect read_file("poems/poem-002.page.txt") == "the sea ███ ███ ███ ███ ███ ███\n"
     expect before.all((name, contents) => files()[name] == contents)
   })
@@ -134,7 +136,9 @@ test "an edited poem opens on its draft's page, without pins" with scenarios {
     toy = start("calm.txt --open poems/poem-001.txt")
     expect status_of(toy) == "Opened poem-001.txt without pins: it was edited after it was saved."
     expect pinned_in(toy) == "" and page_of(toy) == "███ sea ███ ███ sky ███ ███ ███"
-    press(toy, save)
+    leave(toy)
+    expect saved_names().size == 4
+    press(start("calm.txt --open poems/poem-001.txt"), save)
     expect read_file("poems/poem-002.txt") == "sea sky\n"
   })
 }
@@ -146,13 +150,15 @@ test "a poem with no draft opens on the starting page" with scenarios {
     toy = start("calm.txt --open poems/poem-001.txt")
     expect status_of(toy) == "Opened poem-001.txt on this page: it has no draft."
     expect page_of(toy) == "the sea ███ ████"
+    leave(toy)
+    expect saved_names().size == 3
   })
 }
 
 test "only a .txt file has a draft" with scenarios {
   on_new_machine(() => {
     make_first_save()
-    name = each("poem-001", "poem-001.md")
+    name = each("poem-001", "poem-001.md", "Zoë’s,海.txt")
     write_file("poems/{name}", "the sea")
     expect status_of(start("calm.txt --open poems/{name}"))
       == "Opened {name} on this page: it has no draft."
@@ -188,5 +194,76 @@ test "a bad poem or draft is reported after a bad page, and before a bad folder"
     toy = start(arguments)
     expect toy.wait_for_exit(5s) == 1 and not toy.terminal_output().contains("\x1b")
     expect files() == before
+  })
+}
+
+test "an opened poem that ends up as it was isn't saved again" with scenarios {
+  on_new_machine(() => {
+    make_first_save()
+    before = files()
+    toy = start("--open {each("poems", "./poems/../poems")}/poem-001.txt")
+    leave(
+      toy,
+      each("", home, " \r", "s\x7f", "{pin}\x7f\x7f\x7fsea{forward}") + each("", save, new_poem),
+    )
+    expect files() == before
+  })
+}
+
+test "a poem from another folder is saved in mine only by Ctrl-S, and only once" with scenarios {
+  on_new_machine(() => {
+    leave(start("sky.txt --out hers"), "the sea{forward}")
+    leave(start("calm.txt"), "was")
+    toy = start("--open hers/poem-001.txt")
+    leave(toy)
+    expect toy.terminal_output().contains("That poem is still in hers/poem-001.txt.")
+    expect saved_names().size == 4
+
+    leave(start("--open hers/poem-001.txt"), save + save)
+    expect saved_names().size == 8
+    expect files()["poems/poem-002.draft"] == files()["hers/poem-001.draft"]
+  })
+}
+
+test "an opened poem is saved, with its pins, if its file no longer holds it" with scenarios {
+  on_new_machine(() => {
+    make_first_save()
+    toy = start("--open poems/poem-001.txt")
+    if each(true, false) {
+      remove("poems/poem-001.txt")
+    } else {
+      write_file("poems/poem-001.txt", "sky")
+    }
+
+    leave(toy, each("", new_poem))
+    expect read_file("poems/poem-002.txt") == "the sea\n"
+    expect files()["poems/poem-002.draft"] == files()["poems/poem-001.draft"]
+  })
+}
+
+test "Ctrl-S saves an opened poem that lacks any of its four files" with scenarios {
+  on_new_machine(() => {
+    make_first_save()
+    toy = start("--open poems/poem-001.txt")
+    remove("poems/poem-001.{each("txt", "draft", "page.txt", "page.svg")}")
+    leave(toy, save)
+    expect saved_names().count(name => name.contains("poem-002")) == 4 and saved_names().size == 7
+  })
+}
+
+test "going back on a revision that was saved is another revision" with scenarios {
+  on_new_machine(() => {
+    make_first_save()
+    leave(start("--open poems/poem-001.txt"), "!{save}\x7f")
+    expect read_file("poems/poem-002.txt") == "the sea!\n"
+    expect read_file("poems/poem-003.txt") == "the sea\n"
+  })
+}
+
+test "a new poem is saved even if it has the words of the one that was open" with scenarios {
+  on_new_machine(() => {
+    write_file("hers.txt", "the sea")
+    leave(start("calm.txt --open hers.txt"), "{new_poem}the sea")
+    expect read_file("poems/poem-001.txt") == "the sea\n"
   })
 }

@@ -6,14 +6,43 @@ import ./blackout
 import ./draft
 import ./erasure { Erasure }
 import ./picture
+import ./poem { Poem }
 
-// `latest` is the name of the last save that was made in full.
-pub type Shelf { pub readonly folder: Path, latest: Text? = none }
+// The file that a poem was opened from, which may be in any folder, and the poem as it was then.
+data Origin { file: Path, poem: Poem }
+
+// `latest` is the name of the last save that was made in full. `origin` is that of the poem that
+// she's on, until a revision of it is saved.
+pub type Shelf { pub readonly folder: Path, latest: Text? = none, origin: Origin? = none }
 
 pub fn Shelf.new(take folder: Path) -> Shelf { Shelf { folder } }
 
+pub fn Shelf.set_origin(edit self, take file: Path, work: Erasure) {
+  @origin = Origin { file, poem: work.poem.trimmed() }
+}
+
+pub fn Shelf.clear_origin(edit self) { @origin = none }
+
+// The file that the poem was opened from, unless it or its pins have changed since.
+fn Shelf.unchanged_from(self, work: Erasure) -> Path? {
+  origin = try @origin
+  if origin.poem.typed == work.poem.trimmed().typed { origin.file } else { none }
+}
+
+// Returns the file that the poem was opened from, if the poem is unchanged and that still holds it.
+pub fn Shelf.still_in(self, work: Erasure) -> Path? {
+  file = try @unchanged_from(work)
+
+  // A named pipe holds nothing, and reading it again would wait for ever.
+  details = io.stat(file) catch io.Error(_) { return none }
+  if details?.kind is not some(:file) { return none }
+  found = io.read_text(file) catch io.Error(_) { return none }
+  if Poem.read(found).text() == work.poem.trimmed().text() { file } else { none }
+}
+
 // Returns the name that the files begin with, or none if there's no poem. Nothing is written if
-// the last save's files already hold all of this. Anyone may have moved or changed those since.
+// the last save's files, or the folder's files of the name that it was opened by, already hold all
+// of this. Anyone may have moved or changed those since.
 pub fn Shelf.save(edit self, work: Erasure) -> Text? {
   // A save succeeds only if this very call wrote the poem to a file, or read it back from one.
   claim if succeeds and not work.poem.text().is_blank() {
@@ -25,7 +54,10 @@ pub fn Shelf.save(edit self, work: Erasure) -> Text? {
   if work.poem.text().is_blank() { return none }
   poem = "{work.poem.text().trim_end()}\n"
   others = companions(work)
-  if @latest is some(last) and @has_save(last, poem, others) { return last }
+  opened_from = @unchanged_from(work)
+  for known in [opened_from.map(file => name_of(file)), @latest] {
+    if known is some(name) and @has_save(name, poem, others) { return name }
+  }
 
   name = save_poem(@folder, poem)
   for other in others {
@@ -33,7 +65,13 @@ pub fn Shelf.save(edit self, work: Erasure) -> Text? {
   }
 
   @latest = name
+  if opened_from is none { @origin = none }
   name
+}
+
+fn name_of(file: Path) -> Text {
+  name = file.name() else panic("a file that was read has a name")
+  "{name}".trim_suffix(".txt")
 }
 
 // A file that's saved beside the poem's.

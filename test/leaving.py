@@ -18,12 +18,12 @@ Path("book.txt").write_text(page)
 
 
 class Writer:
-    def __init__(self, folder):
+    def __init__(self, folder, *options):
         self.folder = Path(folder)
         self.terminal, programs_end = pty.openpty()
         fcntl.ioctl(self.terminal, termios.TIOCSWINSZ, struct.pack("4H", 24, 80, 0, 0))
         self.program = subprocess.Popen(
-            [os.environ["PROGRAM"], "book.txt", "--out", folder],
+            [os.environ["PROGRAM"], "book.txt", "--out", folder, *options],
             stdin=programs_end,
             stdout=programs_end,
             stderr=subprocess.DEVNULL,
@@ -32,7 +32,7 @@ class Writer:
         )
         self.device = os.ttyname(programs_end)
         os.close(programs_end)
-        self.type("", until="Type a poem")
+        self.type("", until="Words left")
 
     def type(self, keys, until=""):
         os.write(self.terminal, keys.encode())
@@ -93,6 +93,13 @@ assert writer.saved_poem() == "sea me\n"
 writer = Writer("quit-and-closed")
 writer.type("sea me\x11", until=leaves_screen)
 os.close(writer.terminal)
+assert writer.saved_poem() == "sea me\n"
+
+# A poem that came through a named pipe isn't there any more, and nobody will write to it again.
+os.mkfifo("pipe.txt")
+subprocess.Popen("echo sea me > pipe.txt", shell=True)
+writer = Writer("piped", "--open", "pipe.txt")
+writer.type("\x11")
 assert writer.saved_poem() == "sea me\n"
 
 # These keys take longer than the few seconds that a program usually gets after a signal.
