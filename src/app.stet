@@ -1,8 +1,10 @@
 // What the writer can do, and what she's told about it.
+import io
 import ./choosing { Direction }
 import ./erasure { Erasure }
 import ./glyphs { Word }
-import ./opening { Opened }
+import ./listing { Entry }
+import ./opening { Files, Opened }
 import ./page { Page }
 import ./poem { Edit, Motion }
 import ./shelf { Shelf }
@@ -30,15 +32,20 @@ pub type Action =
   | change_look
   | save
   | start_new_poem
+  | show_list
+  | close_list
+  | open(name: Text)
 
 // `shifted` and `notice` are about the latest action, and are empty if there's nothing to say.
 // `has_just_opened` says that it opened a poem, whose trouble is then told after the notice.
+// `listed` has the saved poems while she's choosing one.
 pub type App {
   pub readonly work: Erasure,
   pub readonly look: Look = :working,
   pub readonly shifted: List<Word> = [],
   pub readonly notice: Text = "",
   pub readonly has_just_opened: Bool = false,
+  pub readonly listed: Frozen<List<Entry>>? = none,
   starting_page: Frozen<Page>,
   shelf: Shelf,
 }
@@ -48,8 +55,14 @@ pub fn App.new(take source: Page, take folder: Path) -> App {
   App { work: Erasure.new(starting_page), starting_page, shelf: Shelf.new(folder) }
 }
 
-// This replaces the poem without saving it.
-pub fn App.open(edit self, files: opening.Files) {
+// Opens a poem before she has written anything, so there's nothing to save first.
+pub fn App.start_with(edit self, files: Files) {
+  proved require @work.poem.typed.is_empty()
+
+  @replace_poem(files)
+}
+
+fn App.replace_poem(edit self, files: Files) {
   Opened { file, work, draft } = opening.open(files, @starting_page)
   name = file.name() else panic("a file that was read has a name")
   @shelf.set_origin(file, work)
@@ -72,7 +85,7 @@ pub fn App.act(edit self, action: Action) {
 
   @notice.clear()
   @shifted.clear()
-  @has_just_opened = false
+  (@has_just_opened, @listed) = (false, none)
   match action {
     :write(change) => @write(change)
     :move_caret(motion) => @work.move_caret(motion)
@@ -85,7 +98,33 @@ pub fn App.act(edit self, action: Action) {
       @shelf.clear_origin()
       (@work, @look) = (Erasure.new(@starting_page), :working)
     }
+    :show_list => @show_list()
+    :close_list => {}
+    :open(name) => @open(name)
   }
+}
+
+fn App.show_list(edit self) {
+  entries = listing.poems_in(@shelf.folder) catch e {
+    return @notice.add("Can't list the poems: {e}")
+  }
+
+  if entries.is_empty() { return @notice.add("No poems are saved yet.") }
+  @listed = Frozen.of(entries)
+}
+
+fn App.open(edit self, name: Str) {
+  files = Files { poem: "{@shelf.folder}/{name}.txt", draft: "{@shelf.folder}/{name}.draft" }
+  was_hers = @shelf.latest == name
+  if not @save_and_tell(:moving_on) { return }
+
+  // If the poem has gone since it was listed, that save may have taken its number.
+  if @shelf.latest == name and not was_hers {
+    @notice = "Not opened: {io.error(files.poem, :missing)}"
+    return
+  }
+
+  @replace_poem(files) catch refusal { @notice = "Not opened: {refusal}" }
 }
 
 fn App.write(edit self, change: Edit) {

@@ -5,7 +5,9 @@ import ./app { Action }
 pub type Command = act(Action) | scroll(columns: Int, rows: Int) | quit
 
 pub const reminder =
-  "Tab finish  ^P pin  ^B ^F move  ^O view  PgDn scroll  ^S save  ^N new  ^Q quit"
+  "Tab finish  ^P pin  ^B ^F move  ^O view  PgDn  ^S save  ^R open  ^N new  ^Q quit"
+
+pub const list_reminder = "↑ ↓ PgUp PgDn move  Enter open  Esc back  ^Q quit"
 
 const scroll_step = 8
 
@@ -14,6 +16,16 @@ pub fn command_for(event: Event) -> Command? {
     :paste(text) => Command.act(:write(:insert(text)))
     :key(:char(char), :plain) => Command.act(:write(:insert("{char}")))
     :key(key, mods) => binding(key, mods)
+    else => none
+  }
+}
+
+// `selected` is the name of a poem. The list itself takes the keys that move through it.
+pub fn list_command_for(event: Event, selected: Str) -> Command? {
+  match event {
+    :key(:enter, _) | :key(:char('j'), :ctrl) => Command.act(:open(selected))
+    :key(:escape, _) => Command.act(:close_list)
+    :key(:char('q'), :ctrl) => Command.quit
     else => none
   }
 }
@@ -44,6 +56,7 @@ table binding(key: Key, mods: Mods) -> Command? {
   :char('f') | :ctrl         => :act(:move_word(:later))
   :char('o') | :ctrl         => :act(:change_look)
   :char('s') | :ctrl         => :act(:save)
+  :char('r') | :ctrl         => :act(:show_list)
   :char('n') | :ctrl         => :act(:start_new_poem)
   :char('q') | :ctrl         => :quit
   _          | _             => none

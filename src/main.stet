@@ -139,7 +139,7 @@ fn main() -> u8 {
   folder: Path = if options.out is some(named) { named.path() } else { "poems" }
   var state = State { app: App.new(source, folder) }, last_save = LastSave.no_poem
   if options.open is some(poem) {
-    state.app.open(files_of(poem)) catch e { return io.report(1, "erasure: can't open {e}") }
+    state.app.start_with(files_of(poem)) catch e { return io.report(1, "erasure: can't open {e}") }
   }
 
   received = try_folder(folder, state.app.work) catch e {

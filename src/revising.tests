@@ -1,5 +1,6 @@
 // These tests run whole toys on one simulated machine, which save poems and take them up again.
 import tasks
+import extra/term_ui as ui
 import extra/tui
 import server/scenarios { HostProcess, main_host, read_file, start_command, write_file }
 import ./main
@@ -10,6 +11,9 @@ const look = "\x0f"
 const save = "\x13"
 const new_poem = "\x0e"
 const quit = "\x11"
+const list = "\x12"
+const escape = "\x1b"
+const page_down = "\x1b[6~"
 const home = "\x1b[H"
 
 fn on_new_machine(story: fn()) {
@@ -71,6 +75,18 @@ fn styled(toy: HostProcess, has_style: fn(tui.Style) -> Bool) -> Text {
 
 // These show twice: on the page, and then in the poem.
 fn pinned_in(toy: HostProcess) -> Text { styled(toy, style => style.underline) }
+
+fn listed_in(toy: HostProcess) -> List<Text> {
+  rows = frame_of(toy)
+    .text()
+    .lines()[1..22]
+    .map(row => row.replace("│", "").replace("┃", "").words().list().join(" "))
+  rows.filter(row => not row.is_empty())
+}
+
+fn selected_in(toy: HostProcess) -> Text {
+  ui.highlighted_text(frame_of(toy)).words().list().join(" ")
+}
 
 fn files() -> Map<Text, List<u8>> { main_host().edit_disk(disk => copy disk.files) }
 
@@ -265,5 +281,84 @@ test "a new poem is saved even if it has the words of the one that was open" wit
     write_file("hers.txt", "the sea")
     leave(start("calm.txt --open hers.txt"), "{new_poem}the sea")
     expect read_file("poems/poem-001.txt") == "the sea\n"
+  })
+}
+
+test "Enter saves my poem and opens the other, and Esc leaves things as they were" with scenarios {
+  on_new_machine(() => {
+    make_first_save()
+    toy = start("calm.txt")
+    press(toy, "was calm{list}\r")
+    expect read_file("poems/poem-002.txt") == "was calm\n"
+    expect status_of(toy) == "Opened poem-001.txt." and pinned_in(toy) == "seasea"
+    expect page_of(toy) == "the ███ ███ ███ ███ ███ ███ sea"
+
+    press(toy, list)
+    expect listed_in(toy) == ["002 was calm", "001 the sea"] and selected_in(toy) == "002 was calm"
+    press(toy, "x")
+    press(toy, escape)
+    expect poem_of(toy) == "the sea"
+
+    press(toy, new_poem)
+    expect poem_of(toy) == "Type a poem." and first_row(toy, 1) == "the sea was calm"
+    leave(toy)
+    expect saved_names().size == 8
+  })
+}
+
+test "a poem that's refused from the list leaves me at my own" with scenarios {
+  on_new_machine(() => {
+    make_first_save()
+    cut_first_draft()
+    toy = start("calm.txt")
+    press(toy, "was{list}\r")
+    expect status_of(toy) == `Not opened: "poems/poem-001.draft": it's been cut short or altered`
+    expect poem_of(toy) == "was" and page_of(toy) == "███ ███ was ████"
+    leave(toy)
+    expect read_file("poems/poem-002.txt") == "was\n" and saved_names().size == 8
+  })
+}
+
+test "the list has what's in the folder at that moment, however many poems" with scenarios {
+  on_new_machine(() => {
+    toy = start("calm.txt")
+    press(toy, list)
+    expect status_of(toy) == "No poems are saved yet."
+    for number in 1..=1000 { write_file("poems/poem-{number.zero_pad(3)}.txt", "sea") }
+    press(toy, list)
+    _ = tasks.sleep(5s)  // The simulated disk takes 2 ms to read each file.
+    expect listed_in(toy)[..2] == ["1000 sea", "999 sea"]
+    press(toy, page_down.repeat(200))
+    expect selected_in(toy) == "001 sea"
+    press(toy, "\r")
+    expect status_of(toy) == "Opened poem-001.txt on this page: it has no draft."
+    expect page_of(toy) == "███ sea ███ ████"
+  })
+}
+
+test "a poem that has gone since it was listed is refused, though mine takes its number"
+    with scenarios {
+  on_new_machine(() => {
+    make_first_save()
+    toy = start("calm.txt")
+    press(toy, "was{list}")
+    for name in saved_names() { remove(name) }
+    press(toy, "\r")
+    expect status_of(toy) == `Not opened: "poems/poem-001.txt": no such file or folder`
+    expect poem_of(toy) == "was" and read_file("poems/poem-001.txt") == "was\n"
+  })
+}
+
+test "my poem is saved however I leave from the list" with scenarios {
+  on_new_machine(() => {
+    make_first_save()
+    toy = start("calm.txt")
+    press(toy, "was{list}")
+    match each(quit, "\x03", "SIGTERM") {
+      "SIGTERM" => toy.signal(:term)
+      key => toy.type_text(key)
+    }
+
+    expect toy.wait_for_exit(5s) is not none and read_file("poems/poem-002.txt") == "was\n"
   })
 }

@@ -13,7 +13,11 @@ data Origin { file: Path, poem: Poem }
 
 // `latest` is the name of the last save that was made in full. `origin` is that of the poem that
 // she's on, until a revision of it is saved.
-pub type Shelf { pub readonly folder: Path, latest: Text? = none, origin: Origin? = none }
+pub type Shelf {
+  pub readonly folder: Path,
+  pub readonly latest: Text? = none,
+  origin: Origin? = none,
+}
 
 pub fn Shelf.new(take folder: Path) -> Shelf { Shelf { folder } }
 

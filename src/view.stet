@@ -5,10 +5,12 @@ import ./app { App }
 import ./erasure { Erasure }
 import ./glyphs
 import ./keys
+import ./listing { Entry }
 import ./page_view { Viewport }
 import ./vocabulary
 
-pub data State { app: App, viewport: Viewport = Viewport {} }
+// `selected` is a position in the list of saved poems.
+pub data State { app: App, viewport: Viewport = Viewport {}, selected: Size = 0 }
 
 // The poem goes beside the page if it can have this many columns, and otherwise below it.
 const min_side_width = 30
@@ -24,6 +26,8 @@ const stuck_letter = Style { ..warning, reverse: true }
 
 // This runs several times for each key, so the state may change only inside a handler.
 pub fn show(edit state: State) {
+  listed = copy state.app.listed
+  if listed is some(entries) { return saved_poems(edit state, entries.value) }
   ui.intercept_keys(event => state.obey(keys.command_for(event) else return false))
   ui.with_size((_, screen_rows) => {
     ui.with_size((columns, rows) => panes(edit state, columns, rows))
@@ -37,7 +41,9 @@ fn State.obey(edit self, command: keys.Command) -> Bool {
     :act(action) => {
       @app.act(action)
       match action {
-        :change_look => {}
+        :change_look | :close_list => {}
+        :show_list => @selected = 0
+        :open(_) => if @app.has_just_opened { @viewport = Viewport {} }
         :toggle_pin | :move_word(_) => @viewport.follows = :word_at_caret
         else => @viewport.follows = :caret
       }
@@ -47,6 +53,22 @@ fn State.obey(edit self, command: keys.Command) -> Bool {
   }
 
   true
+}
+
+fn saved_poems(edit state: State, entries: [Entry]) {
+  ui.intercept_keys(event => {
+    state.obey(keys.list_command_for(event, entries[state.selected].name) else return false)
+  })
+
+  ui.panel("Saved poems", height: :fill, padding: (1, 0), () => {
+    state.selected = ui.list("poems", entries.size, state.selected, index => {
+      entry = entries[index]
+      line = entry.first_line else "(can't be read)"
+      ui.label("{entry.number().pad_start(entries[0].number().size)}  {line}")
+    })
+  })
+
+  ui.label(keys.list_reminder, style: quiet)
 }
 
 fn panes(edit state: State, columns: Size, rows: Size) {

@@ -10,6 +10,11 @@ const forward = "\x06"
 const look = "\x0f"
 const save = "\x13"
 const new_poem = "\x0e"
+const list = "\x12"
+const escape = "\x1b[27u"  // A bare Esc would be read with the next key, as Alt.
+const up = "\x1b[A"
+const down = "\x1b[B"
+const page_up = "\x1b[5~"
 const home = "\x1b[H"
 const right = "\x1b[C"
 const word_left = "\x1b[1;5D"
@@ -127,7 +132,7 @@ test "a new poem begins only once the last one is saved" {
 }
 
 test "the reminder of the keys fits in 80 columns" {
-  expect screen_after("").contains(keys.reminder)
+  expect screen_after("").contains(keys.reminder) and keys.reminder.contains("^R")
 }
 
 test "a pasted poem is found" {
@@ -165,4 +170,72 @@ test "a narrow terminal scrolls the page sideways, and doesn't wrap it" {
 
 test "a screen of any size can be drawn" (columns: u8, rows: u8) {
   _ = frame_after(prose, "the sea{pin}\rlazy", (Int(columns), Int(rows % 50)))
+}
+
+fn fill_folder(count: Int) {
+  for number in 1..=count { Fs.write_file("poems/poem-{number.zero_pad(3)}.txt", "sea") }
+}
+
+fn selected_after(typed: Str) -> Text {
+  ui.highlighted_text(frame_after(prose, list + typed)).trim().cut(' ').0
+}
+
+test "the arrows and the page keys move through the list, which always starts at its top" {
+  fill_folder(60)
+  expect selected_after("") == "060" and selected_after(up) == "060"
+  expect selected_after(down + down + up) == "059"
+  expect selected_after(page_down) == "040" and selected_after(page_down + down + page_up) == "059"
+  expect selected_after(down.repeat(70)) == "001"
+  expect selected_after(page_down + escape + list) == "060"
+  expect screen_after("{list}{down}{down}\r").contains("Opened poem-058.txt")
+}
+
+test "typing in the list does nothing, and Esc goes back to the screen as it was" {
+  fill_folder(3)
+  before = copy Fs.files
+  var typing = "\t\x7f\x17{pin}{back}{forward}{look}{save}{new_poem}{list}\x1b[200~a\rb\x1b[201~"
+  for code in 32..127 { typing.push_char(Char(u8(code))) }
+  expect selected_after(down + typing) == "002"
+
+  tall = "first\n" + "x\n".repeat(60) + "omega"
+  writing = "first{pin} omega{word_left}{look}{page_up}"
+  (then, now) = (frame_after(tall, writing), frame_after(tall, writing + list + typing + escape))
+  expect now.runs() == then.runs() and now.cursor == then.cursor and Fs.files == before
+}
+
+test "nothing opens if my poem can't be saved" {
+  fill_folder(1)
+  Fs.free_bytes = 0
+  screen = screen_after("light{list}\r")
+  expect screen.contains("Not saved") and screen.contains("││ light ")
+}
+
+test "I can open my own last save, and doing so makes no copy" {
+  expect screen_after("sea{save}{list}\r{list}\r").contains("Opened poem-001.txt.")
+  expect Fs.files.size == 4
+}
+
+test "a poem opens with its end in sight, wherever the page was scrolled to" {
+  Fs.write_file("poems/poem-001.txt", "omega")
+  tall = "first\n" + "x\n".repeat(60) + "omega"
+  expect frame_after(tall, "{look}{page_down}{list}\r").text().contains("Page · lines 43–62 of 62")
+}
+
+test "the status of a poem that opens stuck leaves room for the poem" {
+  Fs.write_file("poems/poem-001.txt", "z".repeat(3000))
+  screen = screen_after("{list}\r")
+  expect screen.contains("it has no draft. This page has no “z”.") and screen.contains("││ zzz")
+}
+
+test "the status says why a folder can't be listed, and the list why a poem has no line" {
+  Fs.write_file("poems/poem-001.txt", [0xff])
+  expect screen_after(list).contains("001  (can't be read)")
+  Fs.list.answer_next(:failed(:denied))
+  expect screen_after(list).contains("Can't list the poems: \"poems\": access is denied")
+}
+
+test "the list can be drawn and used at any size" (columns: u8, rows: u8) {
+  fill_folder(30)
+  _ = frame_after(prose, "{list}{page_down}{up}", (Int(columns), Int(rows % 50)))
+  _ = frame_after(prose, "{list}{page_down}\r", (Int(columns), Int(rows % 50)))
 }
