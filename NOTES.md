@@ -68,13 +68,13 @@
   the pins alone is a change.
 - A save that fails partway leaves the files that it wrote, and the next one takes a new number.
 - The draft of `NAME.txt` is `NAME.draft`, beside it. A file with any other ending has no draft.
-- A poem's file is read as a paste is, without the spaces and line breaks at its end, and the caret
+- A poem's file is read as a paste is, without the blanks at its end, and the caret
   goes to its end. It agrees with its draft, and still holds the poem, if it reads the same that way.
   So other line endings aren't an edit, but another capital or comma is.
 - A draft that's unreadable, cut short or altered is refused, even if the poem's file was edited.
 - An opened poem is unchanged if its text and pins are as they were, apart from blanks at its end.
   Quitting, Ctrl-N and opening another then don't save it while its file holds it, and say so. Nor
-  does Ctrl-S, if my folder has four files of its name that are just what a save would write. Once
+  does Ctrl-S, if my folder has four files of its name that hold it. Once
   a revision has been saved, it's a poem like any other.
 - The list has each file in my folder that's named `poem-`, digits and `.txt`. One that can't be
   read is listed too, and says so. If the folder can't be listed, the status says why.

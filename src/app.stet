@@ -172,7 +172,8 @@ pub fn App.save(edit self, occasion: Occasion) -> Text? {
     return "That poem is still in {file.display()}."
   }
 
-  name = try @shelf.save(@work)
+  unchanged = if occasion is :asked { @shelf.still_saved_as(@work) } else { none }
+  name = try (unchanged else @shelf.save(@work))
   caution = if @work.stuck_at() is none { "" } else { " Only part of the poem was found." }
   "Saved {@shelf.folder.display()}/{name}.txt and its page.{caution}"
 }

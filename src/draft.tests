@@ -26,7 +26,9 @@ test "any page and poem come back the same" (prose: Text, written: Text) {
   work = erasure_of("a{prose}", written)
   again = reopened(work)
   expect again.source.value == work.source.value and again.places == work.places
-  expect again.poem.text() == work.poem.text().trim_end()
+  kept = again.poem.typed
+  expect kept == work.poem.typed[..kept.size] and kept.last()?.glyph.text.is_blank() != true
+  expect work.poem.text()[again.poem.text().size..].is_blank()
 }
 
 test "a page or a poem that would read differently as plain text comes back the same" {

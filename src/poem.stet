@@ -35,7 +35,7 @@ pub fn Poem.read(text: Str) -> Poem {
   pasted.trimmed()
 }
 
-// Without the spaces and line breaks that end it, and with the caret at its end.
+// Without the blanks that end it, of any script, and with the caret at its end.
 pub fn Poem.trimmed(self) -> Poem {
   last = @typed.find_last_where(one => not one.glyph.text.is_blank()) else return Poem.new()
   Poem { typed: @typed[..last + 1], caret: last + 1 }

@@ -362,3 +362,14 @@ test "my poem is saved however I leave from the list" with scenarios {
     expect toy.wait_for_exit(5s) is not none and read_file("poems/poem-002.txt") == "was\n"
   })
 }
+
+test "Ctrl-S makes no copy for the blanks that end a poem's file" with scenarios {
+  on_new_machine(() => {
+    leave(start("sky.txt"), "the sea{each("", "\u{a0}", "\u{3000} ")}")
+    if each(false, true) { write_file("poems/poem-001.txt", "the sea\r\n\r\n") }
+    toy = start("--open poems/poem-001.txt")
+    expect status_of(toy) == "Opened poem-001.txt."
+    leave(toy, save)
+    expect saved_names().size == 4
+  })
+}

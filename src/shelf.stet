@@ -36,17 +36,28 @@ fn Shelf.unchanged_from(self, work: Erasure) -> Path? {
 // Returns the file that the poem was opened from, if the poem is unchanged and that still holds it.
 pub fn Shelf.still_in(self, work: Erasure) -> Path? {
   file = try @unchanged_from(work)
+  if reads_as(file, work.poem) { file } else { none }
+}
 
+// Returns the name that the poem was opened by, if it's unchanged and this folder's four files of
+// that name hold it.
+pub fn Shelf.still_saved_as(self, work: Erasure) -> Text? {
+  name = name_of(try @unchanged_from(work))
+  is_whole = reads_as("{@folder}/{name}.txt", work.poem) and @has_all(name, companions(work))
+  if is_whole { name } else { none }
+}
+
+// Whether opening the file would give this poem's text.
+fn reads_as(file: Path, written: Poem) -> Bool {
   // A named pipe holds nothing, and reading it again would wait for ever.
-  details = io.stat(file) catch io.Error(_) { return none }
-  if details?.kind is not some(:file) { return none }
-  found = io.read_text(file) catch io.Error(_) { return none }
-  if Poem.read(found).text() == work.poem.trimmed().text() { file } else { none }
+  details = io.stat(file) catch io.Error(_) { return false }
+  if details?.kind is not some(:file) { return false }
+  found = io.read_text(file) catch io.Error(_) { return false }
+  Poem.read(found).text() == written.trimmed().text()
 }
 
 // Returns the name that the files begin with, or none if there's no poem. Nothing is written if
-// the last save's files, or the folder's files of the name that it was opened by, already hold all
-// of this. Anyone may have moved or changed those since.
+// the last save's files already hold all of this. Anyone may have moved or changed those since.
 pub fn Shelf.save(edit self, work: Erasure) -> Text? {
   // A save succeeds only if this very call wrote the poem to a file, or read it back from one.
   claim if succeeds and not work.poem.text().is_blank() {
@@ -58,9 +69,8 @@ pub fn Shelf.save(edit self, work: Erasure) -> Text? {
   if work.poem.text().is_blank() { return none }
   poem = "{work.poem.text().trim_end()}\n"
   others = companions(work)
-  opened_from = @unchanged_from(work)
-  for known in [opened_from.map(file => name_of(file)), @latest] {
-    if known is some(name) and @has_save(name, poem, others) { return name }
+  if @latest is some(last) and holds("{@folder}/{last}.txt", poem) and @has_all(last, others) {
+    return last
   }
 
   name = save_poem(@folder, poem)
@@ -69,7 +79,7 @@ pub fn Shelf.save(edit self, work: Erasure) -> Text? {
   }
 
   @latest = name
-  if opened_from is none { @origin = none }
+  if @unchanged_from(work) is none { @origin = none }
   name
 }
 
@@ -90,12 +100,12 @@ fn companions(work: Erasure) -> List<Companion> {
   ]
 }
 
-fn Shelf.has_save(self, name: Str, poem: Str, others: [Companion]) -> Bool {
+fn Shelf.has_all(self, name: Str, others: [Companion]) -> Bool {
   for other in others {
     if not holds("{@folder}/{name}.{other.ending}", other.contents) { return false }
   }
 
-  holds("{@folder}/{name}.txt", poem)
+  true
 }
 
 // Fails unless `work` could be saved in the folder now. It makes the calls that a save does, on a
