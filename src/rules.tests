@@ -6,6 +6,7 @@ import ./choosing { Direction }
 import ./erasure { Erasure }
 import ./model { Seen, letter_indexes, letters_of, placeable_count, read_on, seen_in }
 import ./page { Page }
+import ./picture
 import ./poem { Motion }
 import ./sights
 import ./view { State }
@@ -53,7 +54,13 @@ table Sight | size: (Int, Int) | scroll: (Int, Int) {
   at_end    | (40, 14)         | (99, 99)
 }
 
-type Step = insert(Piece) | delete(Motion) | move_caret(Motion) | toggle_pin | move_word(Direction)
+type Step =
+  | insert(Piece)
+  | delete(Motion)
+  | move_caret(Motion)
+  | toggle_pin
+  | move_word(Direction)
+  | reopen
 
 // The program's state, beside what the model says that the page and the poem are.
 data Game { state: State, page: List<Seen>, poem: List<Seen> = [] }
@@ -94,6 +101,7 @@ fn Game.take_step(edit self, step: Step) {
     :move_caret(motion) => @state.app.act(:move_caret(motion))
     :toggle_pin => @state.app.act(:toggle_pin)
     :move_word(direction) => @state.app.act(:move_word(direction))
+    :reopen => @reopen()
   }
 
   // Pinning and moving change only their own word's pins, and never cost the poem a letter.
@@ -105,6 +113,29 @@ fn Game.take_step(edit self, step: Step) {
   }
 
   @check()
+}
+
+// Saves the poem, and takes it up again in a toy that was started on another page.
+fn Game.reopen(edit self) {
+  last = @poem.find_last_where(seen => seen.has_ink()) else return
+  @state.app.act(:save)
+  var next = App.new(Page.new("another page"), "poems")
+  next.act(:show_list)
+  entries = copy next.listed else panic("it was saved")
+  name = entries.value[0].name
+  next.act(:open(name))
+
+  // The toy refuses a page with no letters, at the start or in a draft.
+  if letters_of(@page).is_empty() {
+    expect next.notice.starts_with("Not opened: ")
+    return
+  }
+
+  @poem.truncate(last + 1)
+  expect next.notice == "Opened {name}.txt." and next.work.poem.caret == @poem.size
+  expect Fs.files["poems/{name}.page.txt"] == "{blackout.text(next.work)}\n"
+  expect Fs.files["poems/{name}.page.svg"] == picture.svg(next.work)
+  @state = State { app: next }
 }
 
 fn Game.check(self) {
@@ -238,6 +269,7 @@ test "the rules hold whatever the writer does" (prose: [Piece; 40], turns: [(Pie
   game.check_screen((80, 24))
   game.check_mark_on_screen()
   game.check_words_left()
+  game.take_step(:reopen)
 }
 
 test "they hold for odd letters, and on a page that's wrapped" (
@@ -256,6 +288,7 @@ test "they hold for odd letters, and on a page that's wrapped" (
 
   game.check_mark_on_screen()
   game.check_words_left()
+  game.take_step(:reopen)
 }
 
 test "they hold for a paste, wherever the caret is" (

@@ -1,5 +1,5 @@
 #!/usr/bin/env python3
-"""Gives the built program a whole book as its page, and checks the files that it saves."""
+"""Gives the built program a whole book as its page, and checks the files that it saves and opens."""
 import fcntl
 import os
 import pty
@@ -31,22 +31,29 @@ page = "".join(words(12) + "\n" for _ in range(15_000))
 pasted, typed = words(100), " the end"
 Path("book.txt").write_text(page)
 
-terminal, programs_end = pty.openpty()
-fcntl.ioctl(terminal, termios.TIOCSWINSZ, struct.pack("4H", 24, 80, 0, 0))
-command = [os.environ["PROGRAM"], "book.txt", "--out", "saved"]
-program = subprocess.Popen(command, stdin=programs_end, stdout=programs_end, start_new_session=True)
-os.close(programs_end)
 
-shown = b""
-while b"Poem" not in shown:
-    output = read(terminal)
-    assert output, shown
-    shown += output
+def run(arguments, first_sight, keys):
+    terminal, programs_end = pty.openpty()
+    fcntl.ioctl(terminal, termios.TIOCSWINSZ, struct.pack("4H", 24, 80, 0, 0))
+    command = [os.environ["PROGRAM"], *arguments]
+    program = subprocess.Popen(
+        command, stdin=programs_end, stdout=programs_end, start_new_session=True
+    )
+    os.close(programs_end)
 
-os.write(terminal, f"\x1b[200~{pasted}\x1b[201~{typed}\x11".encode())
-while read(terminal):
-    pass
-assert program.wait() == 0
+    shown = b""
+    while first_sight not in shown:
+        output = read(terminal)
+        assert output, shown
+        shown += output
+
+    os.write(terminal, f"{keys}\x11".encode())
+    while read(terminal):
+        pass
+    assert program.wait() == 0
+
+
+run(["book.txt", "--out", "saved"], b"Poem", f"\x1b[200~{pasted}\x1b[201~{typed}\x10")
 
 poem = pasted + typed
 blacked_out = Path("saved/poem-001.page.txt").read_text(encoding="utf-8")
@@ -56,3 +63,19 @@ assert len(blacked_out) == len(page)
 assert all(kept in (source, "█") for kept, source in zip(blacked_out, page))
 for text in blacked_out, "".join(picture.itertext()):
     assert "".join(filter(str.isalpha, text)) == poem.replace(" ", "")
+
+# With the book gone and the folder moved, the poem opens and is saved again just as it was. That's
+# first by --open, and then from the end of a long list.
+Path("book.txt").unlink()
+Path("saved").rename("moved")
+run(["--open", "moved/poem-001.txt", "--out", "again"], b"Opened", "\x13")
+
+for number in range(2, 10_001):
+    Path(f"again/poem-{number:03}.txt").write_text("sea\n")
+run(["--out", "again"], b"Poem", "\x12" + "\x1b[6~" * 500 + "\r!")
+
+for ending in "txt", "draft", "page.txt", "page.svg":
+    original = Path(f"moved/poem-001.{ending}").read_bytes()
+    assert Path(f"again/poem-001.{ending}").read_bytes() == original
+assert Path("again/poem-10001.txt").read_text() == poem + "!\n"
+assert Path("again/poem-10001.page.txt").read_text(encoding="utf-8") == blacked_out
