@@ -71,13 +71,13 @@ fn App.replace_poem(edit self, files: Files) {
 }
 
 pub fn App.act(edit self, action: Action) {
-  // Looking, moving the caret and saving leave the poem and its pins alone.
-  claim if action is :move_caret(_) | :change_look | :save {
+  // Looking, moving the caret, saving and listing leave the poem and its pins alone.
+  claim if action is :move_caret(_) | :change_look | :save | :show_list | :close_list {
     @work.poem.typed == old @work.poem.typed
   }
 
   // A poem is cleared away only if saving it didn't fail, or the file it came from still holds it.
-  claim if action is :start_new_poem {
+  claim if action is :start_new_poem | :open(_) {
     @work.poem.typed == old @work.poem.typed
       or Shelf.save returned _
       or Shelf.still_in returned some(_)
@@ -114,6 +114,13 @@ fn App.show_list(edit self) {
 }
 
 fn App.open(edit self, name: Str) {
+  // It's her own poem that's saved, before the other is even read.
+  claim before Shelf.save(_, work) { identical(work, old @work) }
+  claim before opening.open(_, _) { Shelf.save returned _ or Shelf.still_in returned some(_) }
+
+  // Unless the other one opens, she's back at hers as it was.
+  claim identical(@work, old @work) or opening.open returned _
+
   files = Files { poem: "{@shelf.folder}/{name}.txt", draft: "{@shelf.folder}/{name}.draft" }
   was_hers = @shelf.latest == name
   if not @save_and_tell(:moving_on) { return }

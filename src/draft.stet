@@ -25,6 +25,25 @@ pub fn decode(text: Str) -> Erasure? {
   restore(try json.try_decode<Draft>(body))
 }
 
+// A draft that opens has the page's text, the characters and the pins that it was saved with.
+pub proof fn reads_back(work: Erasure) {
+  claim if decode(encode(work)) is some(again) {
+    again.source.text == work.source.text and are_alike(again.poem.typed, work.poem.trimmed().typed)
+  }
+}
+
+spec fn are_alike(first: [Typed], second: [Typed]) -> Bool {
+  first.size == second.size and every index, one in first {
+    one.glyph.text == second[index].glyph.text and one.pin == second[index].pin
+  }
+}
+
+spec fn spells(characters: [Character], typed: [Typed]) -> Bool {
+  characters.size == typed.size and every index, one in typed {
+    one.glyph.text == characters[index].text and one.pin == characters[index].pin
+  }
+}
+
 fn with_checksum(body: Str) -> Text { "{crc.crc32(0, body)} {body}" }
 
 fn draft_of(work: Erasure) -> Draft {
@@ -34,8 +53,14 @@ fn draft_of(work: Erasure) -> Draft {
 }
 
 fn restore(saved: Draft) -> Erasure? {
+  claim if result is some(work) {
+    work.source.text == saved.page and spells(saved.poem, work.poem.typed)
+  }
+
   var typed = List<Typed>()
-  for character in saved.poem {
+  for index, character in saved.poem {
+    invariant spells(saved.poem[..index], typed)
+
     [glyph] = glyphs.split_typed(character.text) else return none
     if glyph.text != character.text { return none }
     typed.push(Typed { glyph, pin: character.pin })

@@ -75,6 +75,11 @@ pub fn Erasure.new(take source: Frozen<Page>, take written: Poem = Poem.new()) -
 
 // For a poem whose pins come from outside the program. Returns none unless they fit the page.
 pub fn Erasure.checked(take source: Frozen<Page>, take written: Poem) -> Erasure? {
+  claim (result is not none) == pins_fit((old source).value, (old written).typed)
+  claim if result is some(work) {
+    identical(work.source, old source) and work.poem == old written
+  }
+
   if not check_pins(source.value, written.typed) { return none }
   Erasure.new(source, written)
 }

@@ -54,6 +54,8 @@ spec fn are_coded(letters: [Int], spots: [Spot], all: [Glyph], alphabet: Map<Tex
 }
 
 pub fn Page.new(text: Str) -> Page {
+  claim result.text == text
+
   all = glyphs.split(text.trim_end())
   lines = glyphs.rows(all, Int.max_value())
   rows = if widest(all, lines) > max_line_width { glyphs.rows(all, paragraph_width) } else { lines }

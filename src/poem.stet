@@ -24,12 +24,16 @@ pub fn Poem.new() -> Poem { Poem {} }
 
 // The caret goes at the end. Returns none if anything but a letter has a pin.
 pub fn Poem.of(take typed: List<Typed>) -> Poem? {
+  claim if result is some(whole) { whole.typed == old typed and whole.caret == whole.typed.size }
+
   if typed.any(one => one.pin is not none and one.glyph.kind is not :letter) { return none }
   Poem { caret: typed.size, typed }
 }
 
 // Reads a file's text as if it were pasted, and trims it.
 pub fn Poem.read(text: Str) -> Poem {
+  claim result.caret == result.typed.size and every one in result.typed { one.pin is none }
+
   var pasted = Poem.new()
   pasted.insert(text)
   pasted.trimmed()
@@ -37,6 +41,9 @@ pub fn Poem.read(text: Str) -> Poem {
 
 // Without the blanks that end it, of any script, and with the caret at its end.
 pub fn Poem.trimmed(self) -> Poem {
+  claim result.caret == result.typed.size <= @typed.size and result.typed == @typed[..result.caret]
+  claim every index in result.caret..@typed.size { @typed[index].glyph.text.is_blank() }
+
   last = @typed.find_last_where(one => not one.glyph.text.is_blank()) else return Poem.new()
   Poem { typed: @typed[..last + 1], caret: last + 1 }
 }

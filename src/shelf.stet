@@ -35,6 +35,14 @@ fn Shelf.unchanged_from(self, work: Erasure) -> Path? {
 
 // Returns the file that the poem was opened from, if the poem is unchanged and that still holds it.
 pub fn Shelf.still_in(self, work: Erasure) -> Path? {
+  claim if result is not none {
+    @origin is some(origin)
+      and origin.poem.typed == work.poem.trimmed().typed
+      and any io.read_text(_, _) returned found {
+        Poem.read(found).text() == work.poem.trimmed().text()
+      }
+  }
+
   file = try @unchanged_from(work)
   if reads_as(file, work.poem) { file } else { none }
 }
@@ -42,6 +50,10 @@ pub fn Shelf.still_in(self, work: Erasure) -> Path? {
 // Returns the name that the poem was opened by, if it's unchanged and this folder's four files of
 // that name hold it.
 pub fn Shelf.still_saved_as(self, work: Erasure) -> Text? {
+  claim if result is not none {
+    any io.read_text(_, _) returned found { Poem.read(found).text() == work.poem.trimmed().text() }
+  }
+
   name = name_of(try @unchanged_from(work))
   is_whole = reads_as("{@folder}/{name}.txt", work.poem) and @has_all(name, companions(work))
   if is_whole { name } else { none }
