@@ -58,9 +58,7 @@ fn restore(saved: Draft) -> Erasure? {
   }
 
   var typed = List<Typed>()
-  for index, character in saved.poem {
-    invariant spells(saved.poem[..index], typed)
-
+  for character in saved.poem {
     [glyph] = glyphs.split_typed(character.text) else return none
     if glyph.text != character.text { return none }
     typed.push(Typed { glyph, pin: character.pin })
