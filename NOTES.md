@@ -22,7 +22,8 @@
 11. A poem that opens from a draft that agrees with it has the same words, the same pins and the
     same blacked-out page as when it was saved.
 12. Opening a poem never loses the one that I was writing, and never changes the files that I open.
-13. Whatever a draft holds, the toy either refuses it or shows only its page's own letters, in order.
+13. Whatever a draft holds, the toy either refuses it or shows only its page's own letters, in
+    order.
 
 ## Other rules
 - Letters match whatever their case. Accents are ignored on a to z, ſ is an s and ı is an i. The
@@ -69,15 +70,16 @@
 - A save that fails partway leaves the files that it wrote, and the next one takes a new number.
 - The draft of `NAME.txt` is `NAME.draft`, beside it. A file with any other ending has no draft.
 - A poem's file is read as a paste is, without the blanks at its end, and the caret
-  goes to its end. It agrees with its draft, and still holds the poem, if it reads the same that way.
-  So other line endings aren't an edit, but another capital or comma is.
+  goes to its end. It agrees with its draft, and still holds the poem, if it reads the same that
+  way. So other line endings aren't an edit, but another capital or comma is.
 - A draft that's unreadable, cut short or altered is refused, even if the poem's file was edited.
 - An opened poem is unchanged if its text and pins are as they were, apart from blanks at its end.
   Quitting, Ctrl-N and opening another then don't save it while its file holds it, and say so. Nor
   does Ctrl-S, if my folder has four files of its name that hold it. Once
   a revision has been saved, it's a poem like any other.
 - The list has each file in my folder that's named `poem-`, digits and `.txt`. One that can't be
-  read is listed too, and says so. If the folder can't be listed, the status says why.
+  read, or is a link that leads out of the folder, is listed as unreadable. If the folder can't be
+  listed, the status says why.
 - In the list, Home and End move too, and Ctrl-Q, Ctrl-C and Ctrl-Z work as usual. The keys that
   write, pin or save do nothing.
 - Enter in the list saves my poem even if the other one is then refused.

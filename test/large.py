@@ -1,5 +1,5 @@
 #!/usr/bin/env python3
-"""Gives the built program a whole book as its page, and checks the files that it saves and opens."""
+"""Gives the built program a whole book as its page, and checks what it saves and opens."""
 import fcntl
 import os
 import pty
