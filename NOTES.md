@@ -1,10 +1,10 @@
 # Notes
 
 ## Open questions about the spec
-1. Should leaving save an opened poem again if its draft has gone since? The ticket asks only that
-   "its file still holds it", so it isn't saved, and its pins go with the draft. Ctrl-S saves it.
-2. Should a poem open all blacked out, for reading round? It opens in the usual view, which is
-   blacked out as far as the caret, and one Ctrl-O shows the page as it was saved.
+1. Should a poem that was saved before broken words were joined be found afresh when it opens? That
+   could change its blacked-out page, against rule 11. So it opens as it was saved, even if it uses
+   a part of a broken word where a whole word is free. It's found afresh, and its free words may
+   shift, once I type, delete, pin, free or move anything.
 
 ## Rules that must always hold
 1. Every letter that I see on the blacked-out page is the source's own, in its original position,
@@ -24,17 +24,25 @@
 12. Opening a poem never loses the one that I was writing, and never changes the files that I open.
 13. Whatever a draft holds, the toy either refuses it or shows only its page's own letters, in
     order.
+14. If I'm offered a broken word and type it, it's found.
+15. A page with no broken word gives just the answers that it gave before broken words were joined.
 
 ## Other rules
 - Letters match whatever their case. Accents are ignored on a to z, ſ is an s and ı is an i. The
   page shows its own spelling, and the poem keeps mine.
-- æ, œ and ß are a letter each, so "caesar" doesn't find "Cæsar" whole. Nor is a word whole if it's
-  hyphenated across lines.
+- æ, œ and ß are a letter each, so "caesar" doesn't find "Cæsar" whole.
 - Joined consonants such as त्य are a letter each.
 - Only letters and digits have to be found, so a comma never stops a poem. My punctuation shows on
   the page only where the page has the same mark right after that letter.
-- An apostrophe between letters is inside a word, and a hyphen ends one. So "we'll" isn't the whole
-  word "well", though it can lend its letters.
+- An apostrophe between letters is inside a word. So "we'll" isn't the whole word "well", though it
+  can lend its letters. A hyphen ends a word, except in a broken word of the page.
+- A word is broken where one of the page's own lines ends with a letter, not a digit, and one `-`,
+  and the very next begins with a lowercase letter. Blanks around the line end don't matter. No
+  other dash breaks a word, nor does a soft hyphen, and a script with no capitals has no broken
+  words. A form feed is a line end of its own.
+- A broken word is one whole word, listed without its hyphens, and its parts only lend their letters.
+  It's as good as the same word unbroken. For a word that's pieced together, letters on the two
+  sides of the break are still a row apart.
 - The page keeps its lines, and a narrow terminal scrolls it. But if any line is over 100 columns,
   the page is wrapped at 72, once, as it's loaded. That's on the screen and in the picture: the
   saved text keeps the source's own lines. A wrapped letter counts as in its original position.
@@ -72,11 +80,12 @@
 - A poem's file is read as a paste is, without the blanks at its end, and the caret
   goes to its end. It agrees with its draft, and still holds the poem, if it reads the same that
   way. So other line endings aren't an edit, but another capital or comma is.
+- A poem opens in the usual view, which is blacked out as far as the caret.
 - A draft that's unreadable, cut short or altered is refused, even if the poem's file was edited.
 - An opened poem is unchanged if its text and pins are as they were, apart from blanks at its end.
-  Quitting, Ctrl-N and opening another then don't save it while its file holds it, and say so. Nor
-  does Ctrl-S, if my folder has four files of its name that hold it. Once
-  a revision has been saved, it's a poem like any other.
+  Quitting, Ctrl-N and opening another then don't save it while its file holds it, even if its
+  draft has gone, and say so. Nor does Ctrl-S, if my folder has four files of its name that hold
+  it. Once a revision has been saved, it's a poem like any other.
 - The list has each file in my folder that's named `poem-`, digits and `.txt`. One that can't be
   read, or is a link that leads out of the folder, is listed as unreadable. If the folder can't be
   listed, the status says why.
