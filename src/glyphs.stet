@@ -1,5 +1,6 @@
 // Text as a reader sees it: letters, marks and spaces, grouped into words and rows. The page and
-// the poem are both read by this module, so they agree on what a letter and a word are.
+// the poem are both read by this module, so they agree on what a letter and a word are. Only the
+// page's broken words are then joined.
 import unicode
 
 // A digit counts as a letter. A mark is anything else that takes ink, such as a comma.
@@ -19,6 +20,9 @@ pub fn Span.has(self, index: Int) -> Bool { @start <= index < @end }
 pub fn Glyph.has_ink(self) -> Bool { @kind is :letter | :mark }
 
 pub fn Glyph.is_apostrophe(self) -> Bool { @key == "'" }
+
+// Of the glyphs that a word spans, these are all but those of a printer's break.
+pub fn Glyph.is_spelled(self) -> Bool { @kind is :letter or @is_apostrophe() }
 
 pub spec fn letter_count(glyphs: [Glyph]) -> Int { glyphs.count(glyph => glyph.kind is :letter) }
 
@@ -194,6 +198,33 @@ fn continues_word(before: [Glyph]) -> Bool {
     [.., letter, last] => letter.kind is :letter and last.is_apostrophe()
     else => false
   }
+}
+
+// Makes one word of the parts of each that a printer broke across lines. Its `glyphs` then take in
+// the hyphen, the line break and the blanks around that.
+pub fn join_broken(parts: [Word], glyphs: [Glyph]) -> List<Word> {
+  var found = List<Word>()
+  for next in parts {
+    if edit found.last() is some(word) and is_break(glyphs, word.glyphs.end, next.glyphs.start) {
+      word.glyphs.end = next.glyphs.end
+      word.letters.end = next.letters.end
+    } else {
+      found.push(next)
+    }
+  }
+
+  found
+}
+
+// Whether the letters that stop at `end` are a broken word, which goes on at `start`.
+fn is_break(glyphs: [Glyph], end: Size, start: Size) -> Bool {
+  gap = glyphs[end..start]
+  gap.first()?.key == "-"
+    and gap.count(glyph => glyph.has_ink()) == 1
+    and gap.count(glyph => glyph.kind is :line_break) == 1
+    and glyphs[end - 1].text.char_list().any(char => unicode.is_letter(char))
+    and glyphs[start].text.char_list().first() is some(first)
+    and unicode.is_lower(first)
 }
 
 // The spans follow each other from 0 to `size`, with no gap.

@@ -114,15 +114,34 @@ fn wrapped(page: [Seen], max_width: Int) -> List<(Int, Int)> {
 
 // Each word's letters, pinned where the page has them.
 pub fn words_in(page: [Seen]) -> List<List<Seen>> {
+  carried_over = broken_word_ends(page)
   var words = List<List<Seen>>(), place = 0, previous = -9
   for index in letter_indexes(page) {
     is_joined = index == previous + 1 or (index == previous + 2 and page[index - 1].key == "'")
-    if not is_joined { words.push([]) }
+    if not is_joined and not carried_over.has(index) { words.push([]) }
     words[words.size - 1].push(Seen { ..page[index], pin: place })
     (place, previous) = (place + 1, index)
   }
 
   words
+}
+
+// Where a line begins with a lowercase letter, and the line above ends with a letter and a hyphen.
+fn broken_word_ends(page: [Seen]) -> List<Int> {
+  var starts = List<Int>(), line_start = 0, is_broken = false
+  for line in page.split_where(seen => seen.text == "\n") {
+    if is_broken and line.find_where(seen => seen.has_ink()) is some(indent) {
+      is_lowercase = line[indent].text.char_list()[0] is 'a'..='z' | 'ſ' | 'й'
+      if is_lowercase { starts.push(line_start + indent) }
+    }
+
+    is_broken = line.find_last_where(seen => seen.has_ink()) is some(last)
+      and line[last].text == "-"
+      and line.get(last - 1)?.is_letter == true
+    line_start += line.size + 1
+  }
+
+  starts
 }
 
 // The word that the letter at `index` is in, as it's written.

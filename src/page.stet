@@ -59,7 +59,7 @@ pub fn Page.new(text: Str) -> Page {
   all = glyphs.split(text.trim_end())
   lines = glyphs.rows(all, Int.max_value())
   rows = if widest(all, lines) > max_line_width { glyphs.rows(all, paragraph_width) } else { lines }
-  words = glyphs.words(all)
+  words = glyphs.join_broken(glyphs.words(all), all)
   spots = spots_in(all, rows, words)
   (letters, alphabet) = encode(spots, all)
   Page { text, width: widest(all, rows), glyphs: all, rows, words, letters, spots, alphabet }

@@ -291,6 +291,39 @@ test "they hold for odd letters, and on a page that's wrapped" (
   game.take_step(:reopen)
 }
 
+// What may come between two letters. About half of these break a word, if a small letter follows.
+table Gap    | text: Str {
+  nothing    | ""
+  space      | " "
+  hyphen     | "-"
+  broken     | "-\n"
+  indented   | "-\n  "
+  trailing   | "- \t\n"
+  dash       | "--\n"
+  empty_line | "-\n\n"
+}
+
+test "they hold on a page of broken words" (
+  prose: [(Piece, Gap); 24],
+  ending: [(Odd, Gap); 4],
+  turns: [(Piece, Gap, Step); 6],
+) {
+  var game = Game.new(
+    prose.map(((piece, gap)) => piece.text + gap.text).join("")
+      + ending.map(((odd, gap)) => odd.text + gap.text).join("")
+  )
+
+  game.check_words_left()
+  for (piece, gap, step) in turns {
+    game.type_text(piece.text + gap.text.replace("\t", ""))
+    game.take_step(step)
+    game.check_words_left()
+  }
+
+  game.check_screen((80, 24))
+  game.take_step(:reopen)
+}
+
 test "they hold for a paste, wherever the caret is" (
   prose: [Piece; 40],
   turns: [([Piece; 8], Motion); 3],

@@ -45,9 +45,10 @@ fn words_starting(source: Page, room: Span, stem: [Glyph], max_count: Size) -> L
   var found = List<List<Glyph>>(), seen = Set<List<Text>>()
   for word in words_in(source, room) {
     if found.size == max_count { break }
-    spelling = source.glyphs[word.glyphs.start..word.glyphs.end]
-    if not extends(spelling, stem) { continue }
+    printed = source.glyphs[word.glyphs.start..word.glyphs.end]
+    if not extends(printed, stem) { continue }
 
+    spelling = printed.filter(glyph => glyph.is_spelled())
     key = spelling.map(glyph => glyph.key)
     if not seen.has(key) { found.push(spelling) }
     seen.add(key)
@@ -56,11 +57,14 @@ fn words_starting(source: Page, room: Span, stem: [Glyph], max_count: Size) -> L
   found
 }
 
-fn extends(word: [Glyph], stem: [Glyph]) -> Bool {
-  if word.size <= stem.size { return false }
-  for index, glyph in stem {
-    if word[index].key != glyph.key { return false }
+fn extends(printed: [Glyph], stem: [Glyph]) -> Bool {
+  var matched = 0
+  for glyph in printed {
+    if not glyph.is_spelled() { continue }
+    if matched == stem.size { return true }
+    if glyph.key != stem[matched].key { return false }
+    matched += 1
   }
 
-  true
+  false
 }
