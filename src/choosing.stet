@@ -269,14 +269,18 @@ fn next_spelling(
 
 // Whether these places, which rise, are exactly one word of the page, with the same apostrophes.
 fn is_whole(source: Page, word: [Wanted], places: [Size]) -> Bool {
-  letters = source.word_at(places[0]).letters
-  if letters.size() != places.size or letters.end != places[places.size - 1] + 1 { return false }
+  if not fills_word(source, places) { return false }
   for index in 1..places.size {
     before = source.glyphs[source.spots[places[index]].glyph - 1]
     if before.is_apostrophe() != word[index].follows_apostrophe { return false }
   }
 
   true
+}
+
+fn fills_word(source: Page, places: [Size]) -> Bool {
+  letters = source.word_at(places[0]).letters
+  letters.size() == places.size and letters.end == places[places.size - 1] + 1
 }
 
 // How far a spelling is from being the start of one word of the page, at which it's 0.
@@ -291,6 +295,14 @@ fn scatter(source: Page, places: [Size]) -> Int {
 
   proof if rises(places) { spans_its_size(places) }
   (first, last) = (places[0], places[places.size - 1])
+
+  // A broken word is as good as any other, though it's on more than one row.
+  if source.spots[first].row < source.spots[last].row
+      and fills_word(source, places)
+      and source.is_broken(source.word_at(first)) {
+    return 0
+  }
+
   (last + 1 - first - places.size) * per_skipped_letter
     + (source.spots[last].word - source.spots[first].word) * per_word_crossed
     + (source.spots[last].row - source.spots[first].row) * per_row_crossed

@@ -25,6 +25,19 @@ test "a whole word is preferred, however far away, and the first of several" {
   expect chosen("season\n" + "x\n".repeat(5000) + "sea", "sea").ends_with("SEA")
 }
 
+test "a broken word is as good as any other whole word" {
+  expect chosen("a-\ngain and again", "again") == "A-\nGAIN and again"
+  expect chosen("in-\ncom-\nplete incomplete", "incomplete") == "IN-\nCOM-\nPLETE incomplete"
+}
+
+test "letters that it lends from both sides of its break are still a row apart" {
+  expect chosen("circula-\ntion relation", "lat") == "circula-\ntion reLATion"
+}
+
+test "a whole word that only the toy's wrapping cuts still costs a row" {
+  expect chosen("{".".repeat(70)}sea {"x ".repeat(20)}sea", "sea").ends_with("SEA")
+}
+
 test "otherwise the nearest letters are used" {
   expect chosen("so we can see a disease", "sea") == "so we can see a diSEAse"
   expect chosen("disease season", "sea") == "disease SEAson"
@@ -62,6 +75,7 @@ table Piece | text: Str {
   c         | "c"
   space     | " "
   line      | "\n"
+  broken    | "-\n"
 }
 
 fn text_of(pieces: [Piece]) -> Text { pieces.map(piece => piece.text).join("") }

@@ -127,3 +127,7 @@ pub fn Page.code(self, letter: Glyph) -> Int {
 }
 
 pub fn Page.word_at(self, place: Size) -> Word { @words[@spots[place].word] }
+
+pub fn Page.is_broken(self, word: Word) -> Bool {
+  @glyphs[word.glyphs.start..word.glyphs.end].any(glyph => glyph.kind is :line_break)
+}
