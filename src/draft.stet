@@ -9,8 +9,9 @@ import ./page { Page }
 import ./poem { Poem, Typed }
 
 // The poem is kept a character at a time, since two that were typed apart, such as the halves of a
-// flag, might be read back as one.
-data Draft { page: Text, poem: List<Character> }
+// flag, might be read back as one. `places` is there only if the page has a broken word, and not in
+// a draft from before those were joined.
+data Draft { page: Text, poem: List<Character>, places: List<Size>? = none }
 data Character { text: Text, pin: Size? = none }
 
 Draft is Json { is_saved = true }
@@ -49,7 +50,8 @@ fn with_checksum(body: Str) -> Text { "{crc.crc32(0, body)} {body}" }
 fn draft_of(work: Erasure) -> Draft {
   characters =
     work.poem.trimmed().typed.map(one => Character { text: one.glyph.text, pin: one.pin })
-  Draft { page: work.source.text, poem: characters }
+  places = if work.source.has_broken_word { some(work.places) } else { none }
+  Draft { page: work.source.text, poem: characters, places }
 }
 
 fn restore(saved: Draft) -> Erasure? {
@@ -66,5 +68,15 @@ fn restore(saved: Draft) -> Erasure? {
 
   source = Page.new(saved.page)
   if source.letters.is_empty() { return none }
-  Erasure.checked(Frozen.of(source), try Poem.of(typed))
+  work = try Erasure.checked(Frozen.of(source), try Poem.of(typed))
+  if not work.source.has_broken_word { return work }
+  places = saved.places else places_before_joining(work)
+  work.placed_at(places)
+}
+
+// Where the toy used to find this poem, and so where an older draft's saved page shows it.
+fn places_before_joining(work: Erasure) -> List<Size> {
+  unjoined = Frozen.of(Page.new(work.source.text, joins_words: false))
+  earlier = Erasure.checked(unjoined, work.poem) else panic("joining words moves no letter")
+  earlier.places
 }

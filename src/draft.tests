@@ -1,5 +1,6 @@
 import ./blackout
 import ./examples { erasure_of, first_save }
+import ./vocabulary
 
 fn reopened(work: Erasure) -> Erasure { decode(encode(work)) else panic("its draft was refused") }
 
@@ -20,6 +21,48 @@ test "a draft that's already been saved still opens as it did" {
   saved =
     `3594246323 {"page":"a sea, a sea","poem":[{"text":"A"},{"text":" "},{"text":"e","pin":6}]}`
   expect decode(saved).map(work => blackout.text(work)) == "a ████ █ █e█"
+}
+
+test "a page with no broken word has the draft that it always had" {
+  expect encode(erasure_of("a sea", "a")) == with_checksum(`{"page":"a sea","poem":[{"text":"a"}]}`)
+}
+
+// The toy wrote this for "be" before it joined broken words, and found it in "be-".
+const older_draft: Str =
+  `1684602915 {"page":"be-\ncause I will be","poem":[{"text":"b"},{"text":"e"}]}`
+
+test "a draft from before broken words were joined opens as it was saved, and so does its copy" {
+  work = decode(older_draft) else panic("it was refused")
+  expect blackout.text(work) == "be█\n█████ █ ████ ██"
+  expect blackout.text(reopened(work)) == blackout.text(work)
+}
+
+test "its page's broken words are joined, and it's found afresh once it's changed" {
+  var work = decode(older_draft) else panic("it was refused")
+  work.move_caret(:line_start)
+  expect vocabulary.remaining(work, 99) == ["because", "I", "will"]
+  expect blackout.text(work) == "be█\n█████ █ ████ ██"
+
+  work.move_caret(:line_end)
+  work.apply(:insert("!"))
+  expect blackout.text(work) == "███\n█████ █ ████ be"
+}
+
+test "the same poem opens on its whole word if it's saved today" {
+  saved = encode(erasure_of("be-\ncause I will be", "be"))
+  expect saved == with_checksum(
+    `{"page":"be-\ncause I will be","poem":[{"text":"b"},{"text":"e"}],"places":[12,13]}`
+  )
+  expect decode(saved).map(work => blackout.text(work)) == "███\n█████ █ ████ be"
+}
+
+test "a draft is refused unless its places find all of the poem that can be found" (
+  numbers: List<u8>,
+) {
+  places = each(numbers.first_items(3).map(number => Size(number % 6)), [0, 3], [2, 1 << 50])
+  written = [Character { text: "a" }, Character { text: "b", pin: 3 }]
+  opened = decode(with_checksum(json.encode(Draft { page: "ab-\nab b", poem: written, places })))
+  expect opened?.places == if places is [0 | 2, 3] { some(places) } else { none }
 }
 
 test "any page and poem come back the same" (prose: Text, written: Text) {

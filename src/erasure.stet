@@ -97,6 +97,18 @@ fn check_pins(source: Page, typed: [Typed]) -> Bool {
   true
 }
 
+// Takes `places` instead of the search's choice, until the poem or its pins next change. Returns
+// none unless they find as much of the poem as can be found.
+pub fn Erasure.placed_at(take self, places: [Size]) -> Erasure? {
+  claim if result is some(work) {
+    identical(work.source, old @source) and work.poem == old @poem and work.places == places
+  }
+
+  settled = placing.settle(@source.letters, wanted(@source.value, @poem.typed), places)
+  if settled != places { return none }
+  Erasure { ..self, places: settled }
+}
+
 pub fn Erasure.apply(edit self, change: Edit) {
   claim match change {
     :insert(_) => is_insertion(old @poem, @poem)

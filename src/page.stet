@@ -17,6 +17,7 @@ pub type Page {
   pub readonly rows: List<Span>,
   pub readonly width: Size,
   pub readonly words: List<Word>,
+  pub readonly has_broken_word: Bool,
   pub readonly letters: List<Int>,
   pub readonly spots: List<Spot>,
   alphabet: Map<Text, Int>,
@@ -53,16 +54,20 @@ spec fn are_coded(letters: [Int], spots: [Spot], all: [Glyph], alphabet: Map<Tex
     }
 }
 
-pub fn Page.new(text: Str) -> Page {
+// Without `joins_words`, the page is read as it was before broken words were joined.
+pub fn Page.new(text: Str, joins_words: Bool = true) -> Page {
   claim result.text == text
 
   all = glyphs.split(text.trim_end())
   lines = glyphs.rows(all, Int.max_value())
   rows = if widest(all, lines) > max_line_width { glyphs.rows(all, paragraph_width) } else { lines }
-  words = glyphs.join_broken(glyphs.words(all), all)
+  parts = glyphs.words(all)
+  words = if joins_words { glyphs.join_broken(parts, all) } else { parts }
+  has_broken_word = words.size < parts.size
   spots = spots_in(all, rows, words)
   (letters, alphabet) = encode(spots, all)
-  Page { text, width: widest(all, rows), glyphs: all, rows, words, letters, spots, alphabet }
+  width = widest(all, rows)
+  Page { text, width, glyphs: all, rows, words, has_broken_word, letters, spots, alphabet }
 }
 
 fn widest(all: [Glyph], rows: [Span]) -> Int {
