@@ -18,6 +18,11 @@ Draft is Json { is_saved = true }
 
 pub fn encode(work: Erasure) -> Text { with_checksum(json.encode(draft_of(work))) }
 
+// What a save would have written before broken words were joined.
+pub fn encode_without_places(work: Erasure) -> Text {
+  with_checksum(json.encode(Draft { ..draft_of(work), places: none }))
+}
+
 // Returns none if the text has been cut short or altered. Anyone can work out a checksum, so
 // nothing that's behind it is trusted either.
 pub fn decode(text: Str) -> Erasure? {

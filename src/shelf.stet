@@ -55,7 +55,11 @@ pub fn Shelf.still_saved_as(self, work: Erasure) -> Text? {
   }
 
   name = name_of(try @unchanged_from(work))
-  is_whole = reads_as("{@folder}/{name}.txt", work.poem) and @has_all(name, companions(work))
+  its_draft: Path = "{@folder}/{name}.draft"
+  is_whole = reads_as("{@folder}/{name}.txt", work.poem)
+    and (holds(its_draft, draft.encode(work))
+      or holds(its_draft, draft.encode_without_places(work)))
+    and @has_all(name, pages(work))
   if is_whole { name } else { none }
 }
 
@@ -105,8 +109,11 @@ data Companion { ending: Text, contents: Text }
 
 // The draft comes first, since if a save fails partway the other two can be made from it.
 fn companions(work: Erasure) -> List<Companion> {
+  [Companion { ending: "draft", contents: draft.encode(work) }] + pages(work)
+}
+
+fn pages(work: Erasure) -> List<Companion> {
   [
-    Companion { ending: "draft", contents: draft.encode(work) },
     Companion { ending: "page.txt", contents: "{blackout.text(work)}\n" },
     Companion { ending: "page.svg", contents: picture.svg(work) },
   ]

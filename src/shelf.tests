@@ -123,3 +123,23 @@ test "a file that has the trial's name is left alone" {
   expect try_out("poems", erasure_of(prose, "")) fails io.Error { reason: :exists, .. }
   expect Fs.files[name] == "hers"
 }
+
+test "an opened poem's four files hold it though its draft is from before broken words were joined" {
+  var shelf = Shelf.new("poems"), work = erasure_of("be-\ncause I will be", "will")
+  expect shelf.save(work) == "poem-001"
+  Fs.write_file(
+    "poems/poem-001.draft",
+    `1771365200 {"page":"be-\ncause I will be","poem":[{"text":"w"},{"text":"i"},{"text":"l"},{"text":"l"}]}`,
+  )
+
+  work = draft.decode(io.read_text("poems/poem-001.draft")) else panic("it was refused")
+  shelf.set_origin("poems/poem-001.txt", work)
+  expect shelf.still_saved_as(work) == "poem-001"
+
+  work.apply(:insert("s"))
+  work.apply(:delete(:left))
+  expect shelf.still_saved_as(work) == "poem-001"
+
+  Fs.write_file("poems/poem-001.{each("draft", "page.txt", "page.svg")}", "altered")
+  expect shelf.still_saved_as(work) is none
+}
