@@ -36,6 +36,11 @@ pub proof fn reads_back(work: Erasure) {
   claim if decode(encode(work)) is some(again) {
     again.source.text == work.source.text and are_alike(again.poem.typed, work.poem.trimmed().typed)
   }
+
+  // On a page with a broken word, each letter is also where it was.
+  claim if decode(encode(work)) is some(again) and work.source.has_broken_word {
+    again.places == work.places
+  }
 }
 
 spec fn are_alike(first: [Typed], second: [Typed]) -> Bool {
@@ -64,6 +69,8 @@ fn restore(saved: Draft) -> Erasure? {
     work.source.text == saved.page and spells(saved.poem, work.poem.typed)
   }
 
+  claim if result is some(work) and saved.places is some(places) { work.places == places }
+
   var typed = List<Typed>()
   for character in saved.poem {
     [glyph] = glyphs.split_typed(character.text) else return none
@@ -74,9 +81,9 @@ fn restore(saved: Draft) -> Erasure? {
   source = Page.new(saved.page)
   if source.letters.is_empty() { return none }
   work = try Erasure.checked(Frozen.of(source), try Poem.of(typed))
+  if saved.places is some(places) { return work.placed_at(places) }
   if not work.source.has_broken_word { return work }
-  places = saved.places else places_before_joining(work)
-  work.placed_at(places)
+  work.placed_at(places_before_joining(work))
 }
 
 // Where the toy used to find this poem, and so where an older draft's saved page shows it.

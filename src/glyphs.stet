@@ -203,8 +203,19 @@ fn continues_word(before: [Glyph]) -> Bool {
 // Makes one word of the parts of each that a printer broke across lines. Its `glyphs` then take in
 // the hyphen, the line break and the blanks around that.
 pub fn join_broken(parts: [Word], glyphs: [Glyph]) -> List<Word> {
+  proved require are_words_of(parts, glyphs)
+
+  // Every letter is still in just one word, and with no break the words are as they were.
+  claim are_words_of(result, glyphs) and result.last()?.letters.end == parts.last()?.letters.end
+  claim if has_no_break(parts, glyphs) { result == parts }
+
   var found = List<Word>()
-  for next in parts {
+  for index, next in parts {
+    invariant are_words_of(found, glyphs)
+    invariant found.last()?.letters.end == parts[..index].last()?.letters.end
+    invariant found.last()?.glyphs.end == parts[..index].last()?.glyphs.end
+    invariant if has_no_break(parts, glyphs) { found == parts[..index] }
+
     if edit found.last() is some(word) and is_break(glyphs, word.glyphs.end, next.glyphs.start) {
       word.glyphs.end = next.glyphs.end
       word.letters.end = next.letters.end
@@ -214,6 +225,12 @@ pub fn join_broken(parts: [Word], glyphs: [Glyph]) -> List<Word> {
   }
 
   found
+}
+
+spec fn has_no_break(parts: [Word], glyphs: [Glyph]) -> Bool {
+  every index in 1..parts.size {
+    not is_break(glyphs, parts[index - 1].glyphs.end, parts[index].glyphs.start)
+  }
 }
 
 // Whether the letters that stop at `end` are a broken word, which goes on at `start`.

@@ -25,6 +25,7 @@ pub type Page {
   // Every letter of the page has a place, in reading order, and nothing else has one.
   claim @spots.size == letter_count(@glyphs) and are_letters(@spots, @glyphs)
   claim are_in_order(@spots, @words.size, @rows.size)
+  claim every word in @words { word.glyphs.start < word.glyphs.end <= @glyphs.size }
   claim are_coded(@letters, @spots, @glyphs, @alphabet)
 
 spec fn are_letters(spots: [Spot], all: [Glyph]) -> Bool {
