@@ -297,7 +297,7 @@ fn scatter(source: Page, places: [Size]) -> Int {
   (first, last) = (places[0], places[places.size - 1])
 
   // A broken word is as good as any other, though it's on more than one row.
-  if source.spots[first].row < source.spots[last].row
+  if source.has_broken_word
       and fills_word(source, places)
       and source.is_broken(source.word_at(first)) {
     return 0
