@@ -102,6 +102,16 @@ test "Tab finishes a word that's been typed as far as its apostrophe" {
   expect frame_after("people’s hats", "people'\t").text().contains("││ people's ")
 }
 
+test "a broken word is listed whole, and stays on its two lines with its hyphen blacked out" {
+  scanned = "the circula-\ntion of the sea"
+  fresh = frame_after(scanned, "").text()
+  expect fresh.contains("Words left: 5") and fresh.contains("││ the circulation of sea ")
+
+  finished = frame_after(scanned, "circ\t").text()
+  expect finished.contains("│ ▇▇▇ circula▇ ") and finished.contains("│ tion of the sea ")
+  expect finished.contains("││ circulation ")
+}
+
 test "a word can be moved along the page" {
   expect screen_after("the{forward}").contains("▇▇▇ the sea at last.")
   expect screen_after("the{forward}{back}").contains("The season of light,")

@@ -27,8 +27,10 @@ def read(terminal):
         return b""
 
 
-page = "".join(words(12) + "\n" for _ in range(15_000))
-pasted, typed = words(100), " the end"
+# Every fifth line ends in a broken word, and so does the book.
+page = "".join(words(12) + ("\n" if line % 5 else "-\n") for line in range(15_000))
+page += "the end of circula-\ntion\n"
+pasted, typed = words(100), " the end circula\t"
 Path("book.txt").write_text(page)
 
 
@@ -55,11 +57,11 @@ def run(arguments, first_sight, keys):
 
 run(["book.txt", "--out", "saved"], b"Poem", f"\x1b[200~{pasted}\x1b[201~{typed}\x10")
 
-poem = pasted + typed
+poem = pasted + typed.replace("\t", "tion")
 blacked_out = Path("saved/poem-001.page.txt").read_text(encoding="utf-8")
 picture = ElementTree.parse("saved/poem-001.page.svg").getroot()
 assert Path("saved/poem-001.txt").read_text() == poem + "\n"
-assert len(blacked_out) == len(page)
+assert len(blacked_out) == len(page) and blacked_out.endswith("circula█\ntion\n")
 assert all(kept in (source, "█") for kept, source in zip(blacked_out, page))
 for text in blacked_out, "".join(picture.itertext()):
     assert "".join(filter(str.isalpha, text)) == poem.replace(" ", "")
