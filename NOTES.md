@@ -13,7 +13,7 @@
 3. If it can't, the mark is on the first letter that can't be placed.
 4. A word that I've pinned stays where it is until I free it, move it or delete it.
 5. As many of my words as possible are whole words of the page, and the rest are pieced together
-   from nearby letters.
+   from nearby letters. For a poem that's just been opened, rule 11 comes first.
 6. A word that I'm offered really fits at the caret.
 7. My poem isn't lost when I leave.
 8. If the toy lets me start writing, it could save in my folder when it started.
