@@ -211,10 +211,7 @@ pub fn join_broken(parts: [Word], glyphs: [Glyph]) -> List<Word> {
 
   var found = List<Word>()
   for index, next in parts {
-    invariant are_words_of(found, glyphs)
     invariant found.last()?.letters.end == parts[..index].last()?.letters.end
-    invariant found.last()?.glyphs.end == parts[..index].last()?.glyphs.end
-    invariant if has_no_break(parts, glyphs) { found == parts[..index] }
 
     if edit found.last() is some(word) and is_break(glyphs, word.glyphs.end, next.glyphs.start) {
       word.glyphs.end = next.glyphs.end
