@@ -30,7 +30,7 @@ def read(terminal):
 # Every fifth line ends in a broken word, and so does the book.
 page = "".join(words(12) + ("\n" if line % 5 else "-\n") for line in range(15_000))
 page += "the end of circula-\ntion\n"
-pasted, typed = words(100), " the end circula\t"
+pasted, typed = words(100), " the end"
 Path("book.txt").write_text(page)
 
 
@@ -55,9 +55,13 @@ def run(arguments, first_sight, keys):
     assert program.wait() == 0
 
 
-run(["book.txt", "--out", "saved"], b"Poem", f"\x1b[200~{pasted}\x1b[201~{typed}\x10")
+def paste(text):
+    return f"\x1b[200~{text}\x1b[201~"
 
-poem = pasted + typed.replace("\t", "tion")
+
+run(["book.txt", "--out", "saved"], b"Poem", f"{paste(pasted)}{typed}{paste(' circ')}\t\x10")
+
+poem = pasted + typed + " circulation"
 blacked_out = Path("saved/poem-001.page.txt").read_text(encoding="utf-8")
 picture = ElementTree.parse("saved/poem-001.page.svg").getroot()
 assert Path("saved/poem-001.txt").read_text() == poem + "\n"
