@@ -1,0 +1,59 @@
+# Reviews
+
+## 2027-01-09, at 012edc6
+Everything here was seen on the built program, in a real terminal. ` / ` stands for a line break,
+and "the old build" is 320f2a1, from before broken words were joined.
+
+### Bugs
+1. **A word that's typed with its hyphen, just as the page breaks it, is often scattered over other
+   words.** The right answer for each of these is the two parts and the hyphen, where they stand.
+   README.md says that `well-known` "is pieced together from its letters", rule 5 asks for nearby
+   letters, and the ticket shows the hyphen if I type it. The parts are on different lines, so they
+   wouldn't run together. The old build gives the right answer for all four.
+
+   | The page | Type | What's saved |
+   |-|-|-|
+   | `a well- / known man, who took no wine` | `well-known` | `█ well- / █████ ████ ███ ███k no w█n█` |
+   | `we shall meet a well- / known man` | `well-known` | `we ███ll ████ █ █████ / known ███` |
+   | `it was a sea- / side town, and he said so, indeed` | `sea-side` | `██ ███ █ sea- / ████ █████ ███ ██ ████ s██ i█de██` |
+   | `I shall go to- / morrow or from sorrow die` | `to-morrow` | `█ █████ ██ to- / ██████ ██ ███m █orrow ███` |
+
+   It's the usual result on a real page. I put ten such words, like `grey- / headed`, at three places
+   in the sample and in 8 KB of other prose, wherever neither part was also a word of that page. Of
+   51 tries, 32 took letters from elsewhere. The ticket's case 6 has no other letters to take.
+2. **Very rare: a poem that nobody edited opens as edited, without its pins.** On `the sea and me`,
+   type `sea`, Ctrl-P, and paste a space, the Arabic number sign U+0600 and a space. Quit, and run
+   with `--open poems/poem-001.txt`. It should open with its pin, by rule 11. The status is
+   `Opened poem-001.txt without pins: it was edited after it was saved.`
+
+### For the owner to decide
+These look deliberate, or are gaps that README.md or NOTES.md names, but they could hurt a user.
+- **There's no autosave.** SIGKILL loses the poem. So does closing the terminal once the folder has
+  stopped taking files.
+- **Some scans' broken words aren't joined.** "circula" and "tion" are still offered if the line
+  ends with a soft hyphen, `‐` or `¬`, or if a form feed follows the line break, as between pages.
+- **Accents never decide.** On `schon schön`, the poem `schön` shows `schon`, which is another word,
+  and Words left doesn't list `schön`. And `caesar` is scattered though the page has `Cæsar`.
+- **Hebrew comes out backwards in the picture.**
+- **A number can be used twice.** Save two poems, and take the first one's files away. The next save
+  is `poem-001` again, so it comes last in the list, and would clash with a collected copy.
+- **Enter in the list saves without saying so.** The status is just `Opened poem-001.txt.`, even if
+  my poem was only partly found, or was left in its file. NOTES.md says that I'm told of both, but
+  an earlier ticket gave that exact status.
+- **A key that changes nothing can shift an older poem** (NOTES.md's open question). Save `be` on
+  `be- / cause I will be` with the old build, open it, and press Delete at its end. The word moves to
+  the last `be`. Ctrl-S then saves a copy, and the first files stay as they were.
+
+### What else was tried, and held
+- 15,000 random sessions with broken words, pins, moves and Tab, against a separate model of what
+  shows, how far the poem is found, and how many words are whole. Each saved poem was reopened and
+  saved again, and gave the same files.
+- 15,000 more in many scripts, with lone signs, joiners and emoji, for panics, a well-formed picture
+  and reopening. Three met bug 2. The only other difference was in the blanks that end a poem.
+- 300 poems from the old build opened with the same page, and Ctrl-S made no copy.
+- In bash and dash: closing the terminal, and Ctrl-Z followed by `bg`, `fg`, `kill`, `exit` or
+  closing it. The poem was saved whenever the toy ended.
+- The folder removed, renamed, linked or replaced by a file while in use, eight toys saving at once,
+  pipes as the page and the poem, and terminals from 0x0 to 1000x1000.
+- Pages of 1 MB: prose, one line, no spaces, Chinese, and one word broken 250,000 times. With a poem
+  of 100 words, a key took 0.7 s at most. Memory peaked at 280 MB.
