@@ -1,10 +1,7 @@
 # Notes
 
 ## Open questions about the spec
-1. Should a poem that was saved before broken words were joined be found afresh when it opens? That
-   could change its blacked-out page, against rule 11. So it opens as it was saved, even if it uses
-   a part of a broken word where a whole word is free. It's found afresh, and its free words may
-   shift, once I type, delete, pin, free or move anything.
+None.
 
 ## Rules that must always hold
 1. Every letter that I see on the blacked-out page is the source's own, in its original position,
@@ -25,7 +22,8 @@
 13. Whatever a draft holds, the toy either refuses it or shows only its page's own letters, in
     order.
 14. If I'm offered a broken word and type it, it's found.
-15. A page with no broken word gives just the answers that it gave before broken words were joined.
+15. On a page with no broken word, a poem with given pins is found just where it was before broken
+    words were joined, and the same words are offered.
 
 ## Other rules
 - Letters match whatever their case. Accents are ignored on a to z, ſ is an s and ı is an i. The
@@ -81,14 +79,18 @@
   goes to its end. It agrees with its draft, and still holds the poem, if it reads the same that
   way. So other line endings aren't an edit, but another capital or comma is.
 - A poem opens in the usual view, which is blacked out as far as the caret.
+- A poem opens as it was saved, even if the toy would now find it in other places. It's found
+  afresh, and its free words may shift, once I type, delete, pin, free or move anything.
 - A draft that's unreadable, cut short or altered is refused, even if the poem's file was edited.
 - An opened poem is unchanged if its text and pins are as they were, apart from blanks at its end.
   Quitting, Ctrl-N and opening another then don't save it while its file holds it, even if its
-  draft has gone, and say so. Nor does Ctrl-S, if my folder has four files of its name that hold
-  it. Once a revision has been saved, it's a poem like any other.
+  draft has gone. The first two say so. Nor does Ctrl-S save it, if my folder has four files of its
+  name that hold it. Once a revision has been saved, it's a poem like any other.
 - The list has each file in my folder that's named `poem-`, digits and `.txt`. One that can't be
   read, or is a link that leads out of the folder, is listed as unreadable. If the folder can't be
   listed, the status says why.
 - In the list, Home and End move too, and Ctrl-Q, Ctrl-C and Ctrl-Z work as usual. The keys that
   write, pin or save do nothing.
-- Enter in the list saves my poem even if the other one is then refused.
+- Enter in the list saves my poem even if the other one is then refused. Unless that save fails, the
+  status is only about the other poem. It has no word of the save, even if my poem was only partly
+  found or was left in its file.
