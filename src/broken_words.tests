@@ -112,3 +112,49 @@ test "a hyphen at the end of a line of my poem ends a word" {
   toy.act(:complete)
   expect toy.work.poem.text() == "be-"
 }
+
+test "a broken word that's typed with its hyphen is found where the page breaks it" {
+  expect page_of(writing("a well-\nknown man, who took no wine", "well-known"))
+    == "█ well-\nknown ████ ███ ████ ██ ████"
+  expect page_of(writing("we shall meet a well-\nknown man", "well-known"))
+    == "██ █████ ████ █ well-\nknown ███"
+  expect page_of(writing("I shall go to-\nmorrow or from sorrow die", "to-morrow"))
+    == "█ █████ ██ to-\nmorrow ██ ████ ██████ ███"
+}
+
+test "two words on either side of a break don't run together" {
+  expect page_of(writing("I shall go to-\nmorrow or from sorrow die", "to morrow"))
+    == "█ █████ ██ to█\nmorrow ██ ████ ██████ ███"
+}
+
+test "a part is a whole word only with my hyphen" {
+  prose = "a well-\nknown man is well, I know not"
+  expect page_of(writing(prose, "well-known")) == "█ well-\nknown ███ ██ █████ █ ████ ███"
+  expect page_of(writing(prose, "well known")) == "█ █████\n█████ ███ ██ well█ █ know n██"
+}
+
+test "a word that's broken twice may be typed with either hyphen, or both" {
+  prose = "in-\ncom-\nplete, as in a complex note"
+  expect page_of(writing(prose, "in-com-plete")) == "in-\ncom-\nplete█ ██ ██ █ ███████ ████"
+  expect page_of(writing(prose, "incom-plete")) == "in█\ncom-\nplete█ ██ ██ █ ███████ ████"
+  expect page_of(writing(prose, "in-complete")) == "in-\ncom█\nplete█ ██ ██ █ ███████ ████"
+}
+
+test "Ctrl-F and Ctrl-B stop at a part, if my hyphen is on the side of its break" {
+  prose = "well, a well-\nknown well"
+  var toy = writing(prose, "well-")
+  toy.act(:move_word(:later))
+  expect page_of(toy) == "█████ █ well-\n█████ ████"
+  toy.act(:move_word(:later))
+  toy.act(:move_word(:earlier))
+  expect page_of(toy) == "█████ █ well-\n█████ ████"
+
+  toy = writing(prose, each("well", "-well", "well -"))
+  toy.act(:move_word(:later))
+  expect page_of(toy) == "█████ █ █████\n█████ well"
+}
+
+test "a part isn't offered after my hyphen" {
+  work = copy writing("a well-\nknown man", each("well-", "well-kn")).work
+  expect vocabulary.remaining(work, 99) == ["man"] and vocabulary.completions(work, 99).is_empty()
+}
