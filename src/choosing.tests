@@ -112,7 +112,9 @@ fn score(source: Page, words: [Span], places: [Size]) -> (Int, Int) {
       and source.spots.count(spot => spot.word == home) == own.size
     if not is_all_of_home { pieced += 1 }
     blemishes += scatter(source, own)
-    if places.any(place => place + 1 == own[0] and source.spots[place].word == home) {
+
+    // Two words run together only if nothing at all is printed between them.
+    if places.any(place => source.spots[place].glyph + 1 == source.spots[own[0]].glyph) {
       blemishes += for_touching_previous_word
     }
   }

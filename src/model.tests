@@ -70,18 +70,105 @@ pub fn letter_indexes(all: [Seen]) -> List<Int> {
 pub fn placeable_count(page: [Seen], poem: [Seen]) -> Size {
   (source, letters) = (letters_of(page), letters_of(poem))
   var reachable: List<Int> = [-1]
-  for index, letter in letters {
+  for index in 0..letters.size {
     reachable = List.filled_by(source.size, place => Int(place)).filter(place => {
-      source[place].key == letter.key
-        and reachable.any(before => before < place)
-        and (letter.pin else place) == place
-        and letters[index + 1..].all(later => place < (later.pin else source.size))
+      may_go(source, letters, index, place) and reachable.any(before => before < place)
     })
 
     if reachable.is_empty() { return index }
   }
 
   letters.size
+}
+
+fn may_go(source: [Seen], letters: [Seen], index: Int, place: Int) -> Bool {
+  source.get(place)?.key == letters[index].key
+    and (letters[index].pin else place) == place
+    and letters[index + 1..].all(later => place < (later.pin else source.size))
+}
+
+// A word of the poem. `first` counts letters, and `whole_at` has each place where the page has it
+// as a whole word.
+pub data Written { first: Int, size: Int, whole_at: List<Int> }
+
+// What's between a letter and the one before it. `edge` is between two words.
+type Seam = edge | nothing | apostrophe | printers_break
+
+// One for each letter, and one for after the last.
+fn seams(all: [Seen], carried_over: [Int]) -> List<Seam> {
+  letter_indexes(all).map(index => {
+    if carried_over.has(index) { return Seam.printers_break }
+    if not is_in_word(all, index - 1) { return Seam.edge }
+    if all[index - 1].is_letter { Seam.nothing } else { Seam.apostrophe }
+  }) + [Seam.edge]
+}
+
+// A break is a word's edge only on a side where that word has a hyphen.
+pub fn written_words(page: [Seen], poem: [Seen]) -> List<Written> {
+  (source, indexes) = (letters_of(page), letter_indexes(poem))
+  (printed, typed) = (seams(page, broken_word_ends(page)), seams(poem, []))
+  edges = List.filled_by(typed.size, at => Int(at)).filter(at => typed[at] is :edge)
+  List.filled_by(edges.size - 1, number => {
+    (first, size) = (edges[number], edges[number + 1] - edges[number])
+    var whole_at = List<Int>()
+    for start in 0..=source.size - size {
+      is_whole = is_edge(printed[start], poem.get(indexes[first] - 1)?.text == "-")
+        and is_edge(printed[start + size], poem.get(indexes[first + size - 1] + 1)?.text == "-")
+        and List.filled_by(size, at => at).all(at => {
+          source[start + at].key == poem[indexes[first + at]].key
+            and (at == 0 or reads_as(printed[start + at]) == typed[first + at])
+        })
+
+      if is_whole { whole_at.push(start) }
+    }
+
+    Written { first, size, whole_at }
+  })
+}
+
+fn reads_as(seam: Seam) -> Seam { if seam is :printers_break { :nothing } else { seam } }
+
+fn is_edge(seam: Seam, has_hyphen: Bool) -> Bool {
+  seam is :edge or (seam is :printers_break and has_hyphen)
+}
+
+pub fn Written.is_whole_in(self, places: [Size]) -> Bool {
+  start = places[@first]
+  @whole_at.has(start) and places[@first + @size - 1] == start + @size - 1
+}
+
+// The word's places if it begins at `start`, and each other letter comes as soon as it may.
+pub fn Written.spelled_from(self, source: [Seen], letters: [Seen], start: Int) -> List<Size>? {
+  var places = List<Size>()
+  for place in start..source.size {
+    if may_go(source, letters, @first + places.size, place) { places.push(place) }
+    if places.is_empty() { break }
+    if places.size == @size { return places }
+  }
+
+  none
+}
+
+// How many of these words, which begin the poem, can be whole at once.
+pub fn most_whole(page: [Seen], poem: [Seen], words: [Written]) -> Int? {
+  (source, letters) = (letters_of(page), letters_of(poem))
+
+  // For each place, the most so far that leave the page free from there on.
+  var most: List<Int?> = List.filled(source.size + 1, some(0))
+  for word in words {
+    var next: List<Int?> = List.filled(source.size + 1, none)
+    for start in 0..source.size {
+      before = most[start] else continue
+      places = word.spelled_from(source, letters, start) else continue
+      end = places[word.size - 1] + 1
+      count = before + if word.whole_at.has(start) and end == start + word.size { 1 } else { 0 }
+      for edit best in next[end..] { best = max(best else 0, count) }
+    }
+
+    most = next
+  }
+
+  most[source.size]
 }
 
 // Each character's row and column. If any line is over 100 columns, all are wrapped at 72.

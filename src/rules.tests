@@ -143,6 +143,7 @@ fn Game.check(self) {
     == @poem.map(seen => (seen.text, seen.pin))
   showing = @showing_in_text()
   @check_letters(showing)
+  @check_whole_words()
   sights.check_picture(@work(), @page, showing)
   @check_offers()
   @check_status(@state.app.trouble() else "")
@@ -201,6 +202,13 @@ fn Game.check_letters(self, showing: [Bool]) {
   }
 
   expect showing == expected
+}
+
+// A word that the mark cuts short is judged by the part of it that's found.
+fn Game.check_whole_words(self) {
+  words = model.written_words(@page, @poem[..@work().stuck_at() else @poem.size])
+  expect words.count(word => word.is_whole_in(@work().places))
+    == model.most_whole(@page, @poem, words)
 }
 
 // Looks at the screen in each of its three looks, after scrolling by hand if `scroll` isn't 0.
@@ -322,6 +330,21 @@ test "they hold on a page of broken words" (
 
   game.check_screen((80, 24))
   game.take_step(:reopen)
+}
+
+// Random letters seldom spell a part of a broken word, so here the poem has the page's own parts.
+test "they hold however I join the parts of broken words" (
+  prose: [(Piece, Bool); 14],
+  turns: [(u8, Gap); 5],
+) {
+  parts = prose.map(((piece, _)) => "a{piece.text.trim()}c")
+  gaps = prose.map(((_, is_broken)) => if is_broken { "-\n" } else { " " })
+  var game = Game.new(List.filled_by(parts.size, at => parts[at] + gaps[at]).join("")), next = 0
+  for (choice, gap) in turns {
+    next += Int(choice % 4) / 3
+    game.type_text(parts[next] + gap.text.replace("\t", ""))
+    next += 1
+  }
 }
 
 test "they hold for a paste, wherever the caret is" (
