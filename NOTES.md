@@ -38,9 +38,12 @@ None.
   and the very next begins with a lowercase letter. Blanks around the line end don't matter. No
   other dash breaks a word, nor does a soft hyphen, and a script with no capitals has no broken
   words. A form feed is a line end of its own.
-- A broken word is one whole word, listed without its hyphens, and its parts only lend their letters.
-  It's as good as the same word unbroken. For a word that's pieced together, letters on the two
-  sides of the break are still a row apart.
+- A broken word is one whole word, listed without its hyphens. It's as good as the same word
+  unbroken. For a word that's pieced together, letters on the two sides of the break are still a row
+  apart, but two of my words on either side of it don't count as running together.
+- Where my word has a `-` straight before or after it, a break counts as a word's edge on that side,
+  for finding it and for moving it. No other dash does that, nor a hyphen on the line above.
+  Otherwise the parts only lend their letters. Only the joined word is ever offered.
 - The page keeps its lines, and a narrow terminal scrolls it. But if any line is over 100 columns,
   the page is wrapped at 72, once, as it's loaded. That's on the screen and in the picture: the
   saved text keeps the source's own lines. A wrapped letter counts as in its original position.

@@ -106,7 +106,7 @@ test "a line end that the toy makes joins nothing, and the page's own still does
 
 test "a hyphen at the end of a line of my poem ends a word" {
   var toy = writing("be-\ncause be cause", "be-\ncause")
-  expect toy.work.poem.words().size == 2 and page_of(toy) == "███\n█████ be cause"
+  expect toy.work.poem.words().size == 2 and page_of(toy) == "be-\n█████ ██ cause"
 
   toy = writing("be-\ncause", "be-")
   toy.act(:complete)

@@ -127,7 +127,7 @@ fn extend(source: Page, paths: [Path], word: [Wanted], last: [Size]) -> List<Pat
     (previous, so_far) = best_lead_in(source, paths, places[0])
     cost = Cost {
       pieced_words: so_far.pieced_words + if is_whole(source, word, places) { 0 } else { 1 },
-      blemishes: so_far.blemishes + scatter(source, places),
+      blemishes: so_far.blemishes + scatter(source, word, places),
     }
 
     end = places[places.size - 1] + 1
@@ -151,7 +151,9 @@ fn best_lead_in(source: Page, paths: [Path], start: Size) -> (Size, Cost) {
 
   last = paths.partition_point(path => path.end <= start) - 1
   cost = paths[last].cost
-  if paths[last].end < start or starts_word(source, start) { return (last, cost) }
+  if paths[last].end < start or starts_word(source, start) or source.follows_break(start) {
+    return (last, cost)
+  }
 
   touching = Cost { ..cost, blemishes: cost.blemishes + for_touching_previous_word }
   if last > 0 and paths[last - 1].cost <= touching {
@@ -193,7 +195,7 @@ pub fn alternative(
 
   if direction is :earlier { options.reverse() }
   prove every option in options { is_between(source.letters, word, from, last, option) }
-  scatters = options.map(places => scatter(source, places))
+  scatters = options.map(places => scatter(source, word, places))
   prove every one in scatters { 0 <= one < 1 << 61 }
   least = try scatters.min()
   nearest = options.find_where(places => is_whole(source, word, places))
@@ -269,7 +271,7 @@ fn next_spelling(
 
 // Whether these places, which rise, are exactly one word of the page, with the same apostrophes.
 fn is_whole(source: Page, word: [Wanted], places: [Size]) -> Bool {
-  if not fills_word(source, places) { return false }
+  if not fills_word(source, word, places) { return false }
   for index in 1..places.size {
     before = source.glyphs[source.spots[places[index]].glyph - 1]
     if before.is_apostrophe() != word[index].follows_apostrophe { return false }
@@ -278,13 +280,29 @@ fn is_whole(source: Page, word: [Wanted], places: [Size]) -> Bool {
   true
 }
 
-fn fills_word(source: Page, places: [Size]) -> Bool {
-  letters = source.word_at(places[0]).letters
-  letters.size() == places.size and letters.end == places[places.size - 1] + 1
+// Whether they run from edge to edge within one word of the page, and skip no letter.
+fn fills_word(source: Page, word: [Wanted], places: [Size]) -> Bool {
+  (first, last) = (places[0], places[places.size - 1])
+  last + 1 - first == places.size
+    and source.spots[first].word == source.spots[last].word
+    and starts_at_edge(source, word[0], first)
+    and ends_at_edge(source, word[word.size - 1], last)
+}
+
+// A break in the page's word is an edge only on a side where the poem's word has a hyphen.
+fn starts_at_edge(source: Page, letter: Wanted, place: Size) -> Bool {
+  starts_word(source, place) or (letter.follows_hyphen and source.follows_break(place))
+}
+
+fn ends_at_edge(source: Page, letter: Wanted, place: Size) -> Bool {
+  next = place + 1
+  next == source.letters.size
+    or starts_word(source, next)
+    or (letter.precedes_hyphen and source.follows_break(next))
 }
 
 // How far a spelling is from being the start of one word of the page, at which it's 0.
-fn scatter(source: Page, places: [Size]) -> Int {
+fn scatter(source: Page, word: [Wanted], places: [Size]) -> Int {
   claim if places.size > 0 and rises(places) and places[places.size - 1] < source.spots.size {
     0
       <= result
@@ -298,15 +316,15 @@ fn scatter(source: Page, places: [Size]) -> Int {
 
   // A broken word is as good as any other, though it's on more than one row.
   if source.has_broken_word
-      and fills_word(source, places)
-      and source.is_broken(source.word_at(first)) {
+      and fills_word(source, word, places)
+      and source.has_line_end_between(first, last) {
     return 0
   }
 
   (last + 1 - first - places.size) * per_skipped_letter
     + (source.spots[last].word - source.spots[first].word) * per_word_crossed
     + (source.spots[last].row - source.spots[first].row) * per_row_crossed
-    + if starts_word(source, first) { 0 } else { for_starting_mid_word }
+    + if starts_at_edge(source, word[0], first) { 0 } else { for_starting_mid_word }
 }
 
 fn starts_word(source: Page, place: Size) -> Bool { source.word_at(place).letters.start == place }

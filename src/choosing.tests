@@ -1,9 +1,19 @@
 import ./glyphs
+import ./model { Written, seen_in }
 
 fn wanted_in(source: Page, poem: Str) -> List<Wanted> {
-  glyphs.split(poem)
-    .filter(glyph => glyph.kind is :letter)
-    .map(glyph => Wanted { letter: source.code(glyph) })
+  all = glyphs.split(poem)
+  var letters = List<Wanted>()
+  for index, glyph in all {
+    if glyph.kind is not :letter { continue }
+    letters.push(Wanted {
+      letter: source.code(glyph),
+      follows_hyphen: all.get(index - 1)?.text == "-",
+      precedes_hyphen: all.get(index + 1)?.text == "-",
+    })
+  }
+
+  letters
 }
 
 fn words_of(poem: Str) -> List<Span> { glyphs.words(glyphs.split(poem)).map(word => word.letters) }
@@ -32,6 +42,12 @@ test "a broken word is as good as any other whole word" {
 
 test "letters that it lends from both sides of its break are still a row apart" {
   expect chosen("circula-\ntion relation", "lat") == "circula-\ntion reLATion"
+}
+
+test "so is what my hyphen marks off, and a word that begins after it isn't in mid-word" {
+  expect chosen("in-\ncom-\nplete incom", "incom-") == "IN-\nCOM-\nplete incom"
+  expect chosen("a-\nsee sea", "-se") == "a-\nSEe sea"
+  expect chosen("a-\nsee sea", "se") == "a-\nsee SEa"
 }
 
 test "a whole word that only the toy's wrapping cuts still costs a row" {
@@ -75,6 +91,7 @@ table Piece | text: Str {
   c         | "c"
   space     | " "
   line      | "\n"
+  hyphen    | "-"
   broken    | "-\n"
 }
 
@@ -103,15 +120,12 @@ fn longest_placements(letters: [Int], poem: [Wanted]) -> List<List<Size>> {
   found
 }
 
-fn score(source: Page, words: [Span], places: [Size]) -> (Int, Int) {
+fn score(source: Page, poem: [Wanted], words: [Written], places: [Size]) -> (Int, Int) {
   var pieced = 0, blemishes: Int = places.last() else 0
-  for word in words.filter(each_word => each_word.start < places.size) {
-    own = places[word.start..min(word.end, places.size)]
-    home = source.spots[own[0]].word
-    is_all_of_home = own.all(place => source.spots[place].word == home)
-      and source.spots.count(spot => spot.word == home) == own.size
-    if not is_all_of_home { pieced += 1 }
-    blemishes += scatter(source, own)
+  for word in words {
+    own = places[word.first..word.first + word.size]
+    if not word.is_whole_in(places) { pieced += 1 }
+    blemishes += scatter(source, poem[word.first..word.first + word.size], own)
 
     // Two words run together only if nothing at all is printed between them.
     if places.any(place => source.spots[place].glyph + 1 == source.spots[own[0]].glyph) {
@@ -144,5 +158,10 @@ test "no placement is better than the one proposed" (
   all = longest_placements(source.letters, poem)
   proposal = propose(source, poem, words)
   expect all.has(proposal)
-  expect all.map(places => score(source, words, places)).min() == score(source, words, proposal)
+
+  seen = seen_in("a" + text_of(typed))
+  found = seen[..model.letter_indexes(seen).get(proposal.size) else seen.size]
+  written = model.written_words(seen_in(source.text), found)
+  expect all.map(places => score(source, poem, written, places)).min()
+    == score(source, poem, written, proposal)
 }

@@ -149,3 +149,11 @@ test "whatever a draft's pins, it's refused or shows only its page's letters, in
     expect blackout.text(work).replace("█", "") == work.poem.text()
   }
 }
+
+test "a draft from before a typed hyphen made a part whole opens as it was saved" {
+  saved = with_checksum(
+    `{"page":"to-\nday and to","poem":[{"text":"t"},{"text":"o"},{"text":"-"}],"places":[8,9]}`
+  )
+
+  expect decode(saved).map(work => blackout.text(work)) == "███\n███ ███ to"
+}

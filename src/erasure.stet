@@ -55,8 +55,13 @@ fn wanted(source: Page, typed: [Typed]) -> List<Wanted> {
   var asked = List<Wanted>()
   for index, one in typed {
     if one.glyph.kind is not :letter { continue }
-    follows_apostrophe = index > 0 and typed[index - 1].glyph.is_apostrophe()
-    asked.push(Wanted { letter: source.code(one.glyph), pin: one.pin, follows_apostrophe })
+    asked.push(Wanted {
+      letter: source.code(one.glyph),
+      pin: one.pin,
+      follows_apostrophe: index > 0 and typed[index - 1].glyph.is_apostrophe(),
+      follows_hyphen: index > 0 and typed[index - 1].glyph.is_hyphen(),
+      precedes_hyphen: index + 1 < typed.size and typed[index + 1].glyph.is_hyphen(),
+    })
   }
 
   asked

@@ -21,6 +21,8 @@ pub fn Glyph.has_ink(self) -> Bool { @kind is :letter | :mark }
 
 pub fn Glyph.is_apostrophe(self) -> Bool { @key == "'" }
 
+pub fn Glyph.is_hyphen(self) -> Bool { @key == "-" }
+
 // Of the glyphs that a word spans, these are all but those of a printer's break.
 pub fn Glyph.is_spelled(self) -> Bool { @kind is :letter or @is_apostrophe() }
 
@@ -233,7 +235,7 @@ spec fn has_no_break(parts: [Word], glyphs: [Glyph]) -> Bool {
 // Whether the letters that stop at `end` are a broken word, which goes on at `start`.
 fn is_break(glyphs: [Glyph], end: Size, start: Size) -> Bool {
   gap = glyphs[end..start]
-  gap.first()?.key == "-"
+  gap.first()?.is_hyphen() == true
     and gap.count(glyph => glyph.has_ink()) == 1
     and gap.count(glyph => glyph.kind is :line_break) == 1
     and glyphs[end - 1].text.char_list().any(char => unicode.is_letter(char))

@@ -126,7 +126,9 @@ pub fn written_words(page: [Seen], poem: [Seen]) -> List<Written> {
   })
 }
 
-fn reads_as(seam: Seam) -> Seam { if seam is :printers_break { :nothing } else { seam } }
+fn reads_as(seam: Seam) -> Seam {
+  if seam is :printers_break { :nothing } else { seam }
+}
 
 fn is_edge(seam: Seam, has_hyphen: Bool) -> Bool {
   seam is :edge or (seam is :printers_break and has_hyphen)

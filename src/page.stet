@@ -134,6 +134,14 @@ pub fn Page.code(self, letter: Glyph) -> Int {
 
 pub fn Page.word_at(self, place: Size) -> Word { @words[@spots[place].word] }
 
-pub fn Page.is_broken(self, word: Word) -> Bool {
-  @glyphs[word.glyphs.start..word.glyphs.end].any(glyph => glyph.kind is :line_break)
+// Whether the letter at `place` is the first of a broken word's second or later part.
+pub fn Page.follows_break(self, place: Size) -> Bool {
+  @has_broken_word
+    and @word_at(place).letters.start < place
+    and @has_line_end_between(place - 1, place)
+}
+
+// Only the page's own line ends count, and not those of wrapping.
+pub fn Page.has_line_end_between(self, first: Size, last: Size) -> Bool {
+  @glyphs[@spots[first].glyph..@spots[last].glyph].any(glyph => glyph.kind is :line_break)
 }

@@ -1,8 +1,15 @@
 // What it means to find letters on a page, and a simple search that never misses.
 
 // A letter of the poem, by its code on the page. A pinned letter may go only at that place.
-// An apostrophe doesn't have to be found, but it tells "we'll" from "well".
-pub data Wanted { letter: Int, pin: Size? = none, follows_apostrophe: Bool = false }
+// Marks don't have to be found. But an apostrophe tells "we'll" from "well", and a hyphen lets a
+// word begin or end at a printer's break.
+pub data Wanted {
+  letter: Int,
+  pin: Size? = none,
+  follows_apostrophe: Bool = false,
+  follows_hyphen: Bool = false,
+  precedes_hyphen: Bool = false,
+}
 
 // The letter at `index` may go at `place`: the page has it there, its own pin agrees, and it comes
 // before every later pin.
