@@ -16,6 +16,7 @@ const up = "\x1b[A"
 const down = "\x1b[B"
 const page_up = "\x1b[5~"
 const home = "\x1b[H"
+const end = "\x1b[F"
 const right = "\x1b[C"
 const word_left = "\x1b[1;5D"
 const page_down = "\x1b[6~"
@@ -116,6 +117,48 @@ test "a word can be moved along the page" {
   expect screen_after("the{forward}").contains("▇▇▇ the sea at last.")
   expect screen_after("the{forward}{back}").contains("The season of light,")
   expect screen_after("the{back}").contains("That word can go no further that way.")
+}
+
+fn page_after(text: Str, typed: Str) -> Text {
+  frame_after(text, typed + look)
+    .text()
+    .lines()[1]
+    .split_text("│")
+    .list()[1]
+    .trim()
+    .replace("▇", "█")
+}
+
+const no_further = "That word can go no further that way."
+
+test "a pinned word that's in the way can be moved out of it" {
+  (page, typed) = ("was it calm? it was", "was{pin}{home}calm {end}")
+  expect status_after(page, typed + back) == no_further
+  expect page_after(page, typed + back) == "was ██ █████ ██ ███"
+
+  moved = typed + back + forward
+  expect page_after(page, moved) == "███ ██ calm█ ██ was"
+  expect text_in(frame_after(page, moved), page_view.pinned) == "waswas"
+  expect text_in(frame_after(page, moved), stuck_letter) == ""
+}
+
+test "it moves even if the mark is still there afterwards" {
+  (page, moved) = ("was it was calm? it was", "was{pin}{home}calm {end}{forward}")
+  expect page_after(page, moved) == "███ ██ was █████ ██ ███"
+  expect text_in(frame_after(page, moved), stuck_letter) == "c"
+  expect page_after(page, moved + forward) == "███ ██ ███ calm█ ██ was"
+}
+
+test "it doesn't cross another pin, and a word with no place or pin doesn't move" {
+  (page, typed) = ("was it calm? it was", "was{pin} it{pin}{home}calm {right}{forward}")
+  expect page_after(page, typed) == "was it █████ ██ ███"
+  expect status_after(page, typed) == no_further
+  expect status_after(page, "calm zoo was{forward}") == "That word has no place on the page yet."
+}
+
+test "the page follows a word that's moved, though it's past the mark" {
+  tall = "omega\n" + "x\n".repeat(60) + "omega"
+  expect frame_after(tall, "omega{pin}{home}z {forward}").text().contains("lines 43–62 of 62")
 }
 
 test "words that shift are named and highlighted until the next key" {
