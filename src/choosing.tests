@@ -123,9 +123,9 @@ fn longest_placements(letters: [Int], poem: [Wanted]) -> List<List<Size>> {
 fn score(source: Page, poem: [Wanted], words: [Written], places: [Size]) -> (Int, Int) {
   var pieced = 0, blemishes: Int = places.last() else 0
   for word in words {
-    own = places[word.first..word.first + word.size]
-    if not word.is_whole_in(places) { pieced += 1 }
-    blemishes += scatter(source, poem[word.first..word.first + word.size], own)
+    own = word.share_of(places)
+    if not word.is_whole_at(own) { pieced += 1 }
+    blemishes += scatter(source, word.share_of(poem), own)
 
     // Two words run together only if nothing at all is printed between them.
     if places.any(place => source.spots[place].glyph + 1 == source.spots[own[0]].glyph) {

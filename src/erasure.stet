@@ -289,6 +289,11 @@ pub fn Erasure.move_word(edit self, direction: Direction) {
   claim never panics
   claim changes_only_pins_at_caret(old @poem, @poem)
 
+  // Wherever the mark is, a word with a pinned letter is never said to have no place.
+  claim if (old @poem).word_at_caret() is some(word) and (old @poem).has_pin(word) {
+    succeeds or fails Refusal.no_other_place
+  }
+
   word = @poem.word_at_caret() else fail Refusal.no_word
   current = @places_of(word) else fail Refusal.not_placed
 

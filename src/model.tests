@@ -134,9 +134,11 @@ fn is_edge(seam: Seam, has_hyphen: Bool) -> Bool {
   seam is :edge or (seam is :printers_break and has_hyphen)
 }
 
-pub fn Written.is_whole_in(self, places: [Size]) -> Bool {
-  start = places[@first]
-  @whole_at.has(start) and places[@first + @size - 1] == start + @size - 1
+// Of a list that has an item for each of the poem's letters, those that are this word's.
+pub fn Written.share_of<T>(self, all: [T]) -> [T] { all[@first..@first + @size] }
+
+pub fn Written.is_whole_at(self, places: [Size]) -> Bool {
+  @whole_at.has(places[0]) and places[@size - 1] == places[0] + @size - 1
 }
 
 // The word's places if it begins at `start`, and each other letter comes as soon as it may.
@@ -151,6 +153,24 @@ pub fn Written.spelled_from(self, source: [Seen], letters: [Seen], start: Int) -
   none
 }
 
+// The spellings that the word could be pinned at, from each start in turn. They cross no other pin,
+// and leave as much of the poem found.
+pub fn Written.options(self, page: [Seen], poem: [Seen]) -> List<List<Size>> {
+  (source, count) = (letters_of(page), placeable_count(page, poem))
+  var freed = letters_of(poem), found = List<List<Size>>()
+  for edit letter in freed[@first..@first + @size] { letter.pin = none }
+
+  for start in 0..source.size {
+    if freed[..@first].any(earlier => (earlier.pin else -1) >= start) { continue }
+    places = @spelled_from(source, freed, start) else continue
+    var moved = copy freed
+    for at, place in places { moved[@first + at].pin = place }
+    if placeable_count(page, moved) >= count { found.push(places) }
+  }
+
+  found
+}
+
 // How many of these words, which begin the poem, can be whole at once.
 pub fn most_whole(page: [Seen], poem: [Seen], words: [Written]) -> Int? {
   (source, letters) = (letters_of(page), letters_of(poem))
@@ -162,9 +182,8 @@ pub fn most_whole(page: [Seen], poem: [Seen], words: [Written]) -> Int? {
     for start in 0..source.size {
       before = most[start] else continue
       places = word.spelled_from(source, letters, start) else continue
-      end = places[word.size - 1] + 1
-      count = before + if word.whole_at.has(start) and end == start + word.size { 1 } else { 0 }
-      for edit best in next[end..] { best = max(best else 0, count) }
+      count = before + if word.is_whole_at(places) { 1 } else { 0 }
+      for edit best in next[places[word.size - 1] + 1..] { best = max(best else 0, count) }
     }
 
     most = next

@@ -89,6 +89,12 @@ fn Game.type_text(edit self, text: Str) {
   @check()
 }
 
+fn Game.put_caret(edit self, choice: u8) {
+  target = Int(choice) % (@poem.size + 1)
+  while @work().poem.caret > target { @state.app.act(:move_caret(:left)) }
+  while @work().poem.caret < target { @state.app.act(:move_caret(:right)) }
+}
+
 fn Game.take_step(edit self, step: Step) {
   before = copy @work()
   match step {
@@ -100,7 +106,7 @@ fn Game.take_step(edit self, step: Step) {
     }
     :move_caret(motion) => @state.app.act(:move_caret(motion))
     :toggle_pin => @state.app.act(:toggle_pin)
-    :move_word(direction) => @state.app.act(:move_word(direction))
+    :move_word(direction) => @move_word(direction)
     :reopen => @reopen()
   }
 
@@ -113,6 +119,53 @@ fn Game.take_step(edit self, step: Step) {
   }
 
   @check()
+}
+
+fn Game.move_word(edit self, direction: Direction) {
+  before = copy @work()
+  @state.app.act(:move_word(direction))
+  first = before.poem.word_at_caret()?.letters.start else return
+  word = model.written_words(@page, @poem).first_where(one => one.first == first)
+    else panic("the model has the same words")
+
+  // A word is at its places, or else at its pins.
+  current: List<Size?> = if first + word.size <= before.places.size {
+    word.share_of(before.places).map(place => some(place))
+  } else {
+    word.share_of(letters_of(@poem)).map(seen => seen.pin)
+  }
+
+  known = current.filter_map(place => place)
+  if known.is_empty() {
+    expect @state.app.notice == "That word has no place on the page yet."
+    return
+  }
+
+  options = word.options(@page, @poem)
+  that_way = match direction {
+    :earlier => options.filter(places => places[word.size - 1] < known[known.size - 1]).reversed()
+    :later => options.filter(places => places[0] > known[0])
+  }
+
+  if @work().poem == before.poem {
+    expect @state.app.notice == "That word can go no further that way." and that_way.is_empty()
+
+    // If the mark is in the word, any spelling that has room is in one direction or the other.
+    if first <= before.places.size < first + word.size and not options.is_empty() {
+      var other = copy before
+      other.move_word(if direction is :earlier { :later } else { :earlier })
+    }
+
+    return
+  }
+
+  moved = word.share_of(@work().poem.letters()).filter_map(typed => typed.pin)
+  expect moved.size == word.size and options.any(places => places[0] == moved[0])
+  if that_way.any(places => word.is_whole_at(places)) { expect word.is_whole_at(moved) }
+  if known.size == word.size {
+    expect that_way.any(places => places[0] == moved[0] and places.last() == moved.last())
+    expect (that_way.first_where(places => word.is_whole_at(places)) else moved) == moved
+  }
 }
 
 // Saves the poem, and takes it up again in a toy that was started on another page.
@@ -207,7 +260,7 @@ fn Game.check_letters(self, showing: [Bool]) {
 // A word that the mark cuts short is judged by the part of it that's found.
 fn Game.check_whole_words(self) {
   words = model.written_words(@page, @poem[..@work().stuck_at() else @poem.size])
-  expect words.count(word => word.is_whole_in(@work().places))
+  expect words.count(word => word.is_whole_at(word.share_of(@work().places)))
     == model.most_whole(@page, @poem, words)
 }
 
@@ -345,6 +398,29 @@ test "they hold however I join the parts of broken words" (
     game.type_text(parts[next] + gap.text.replace("\t", ""))
     next += 1
   }
+}
+
+// Random play seldom leaves a pinned word past the mark, or with the mark in it.
+test "they hold for moving a pinned word, whatever is typed before it or into it" (
+  prose: [(Piece, Gap); 24],
+  words: [(Piece, Gap, Bool); 4],
+  turns: [(u8, Piece, u8, Direction); 5],
+) {
+  var game = Game.new(prose.map(((piece, gap)) => piece.text + gap.text).join(""))
+  for (piece, gap, is_pinned) in words {
+    game.type_text(piece.text)
+    if is_pinned { game.take_step(:toggle_pin) }
+    game.type_text(gap.text.replace("\t", ""))
+  }
+
+  for (typing_at, piece, moving_at, direction) in turns {
+    game.put_caret(typing_at)
+    game.type_text(piece.text)
+    game.put_caret(moving_at)
+    game.take_step(:move_word(direction))
+  }
+
+  game.take_step(:reopen)
 }
 
 test "they hold for a paste, wherever the caret is" (
