@@ -24,6 +24,7 @@ None.
 14. If I'm offered a broken word and type it, it's found.
 15. On a page with no broken word, a poem with given pins is found just where it was before broken
     words were joined, and the same words are offered.
+16. A word that I've pinned can be moved whenever it has room, and moving it costs my poem no letter.
 
 ## Other rules
 - Letters match whatever their case. Accents are ignored on a to z, ſ is an s and ı is an i. The
@@ -60,7 +61,12 @@ None.
 - A pin holds letters. Ones that I add to a pinned word are free, and Ctrl-P frees the whole word.
   An accent that I add to a pinned letter keeps the pin, unless it makes a different letter.
 - A word moves to the next whole word in that direction if there is one, and otherwise to close
-  letters. It never moves so far that a letter that was placed no longer fits.
+  letters. It never moves so far that a letter that was placed no longer fits, and never
+  crosses another word's pin.
+- A word with a pinned letter moves wherever the mark is, even if the mark is still there
+  afterwards. It moves whole, from its pins. If its other letters don't fit around those, any
+  spelling that takes a pinned letter that way counts. With nowhere to go, the status is `That word
+  can go no further that way.` A word that has no pin, and isn't all placed, can't be moved.
 - The page scrolls to the letter before the caret, or to a word that's just been pinned, freed or
   moved.
 - The words that remain stop where the rest of the poem would have no room. Each is listed once,

@@ -165,29 +165,32 @@ fn best_lead_in(source: Page, paths: [Path], start: Size) -> (Size, Cost) {
 
 pub type Direction = earlier | later
 
-// The nearest good place in that direction for a word that's now at `current`. That's a whole word
-// if there is one, and otherwise a spelling that's at most twice as scattered as the best.
-pub fn alternative(
-  source: Page,
-  word: [Wanted],
-  from: Size,
-  last: [Size],
-  current: [Size],
-  direction: Direction,
-) -> List<Size>? {
-  proved require current.size == word.size > 0 and spells(source.letters, word, last)
+// The nearest good place in that direction, within `room`, for a word that's now at its pins.
+// That's a whole word if there is one, and otherwise a spelling that's at most twice as scattered
+// as the best.
+pub fn alternative(source: Page, held: [Wanted], room: Span, direction: Direction) -> List<Size>? {
+  proved require held.size > 0 and room.end <= source.letters.size
 
-  claim if result is some(places) { is_between(source.letters, word, from, last, places) }
+  claim if result is some(places) { is_within(source.letters, held, room, places) }
   claim never panics
+
+  (word, from) = (held.map(one => Wanted { ..one, pin: none }), room.start)
+  soonest = placing.earliest(source.letters[..room.end], word)
+  if soonest.size < word.size { return none }
+  last = placing.latest(source.letters[..room.end], word, soonest)
+  proof rises_by_steps(last)
+  present_end = placing.earliest(source.letters, held).get(held.size - 1)
 
   var options = List<List<Size>>(), spelling = List<Size>()
   while next_spelling(source.letters, word, from, last, edit spelling) {
     invariant spelling.is_empty() or is_between(source.letters, word, from, last, spelling)
     invariant every option in options { is_between(source.letters, word, from, last, option) }
 
-    is_that_way = match direction {
-      :earlier => spelling[spelling.size - 1] < current[current.size - 1]
-      :later => spelling[0] > current[0]
+    // If the word can be spelled at its pins, just starting sooner doesn't move it back.
+    is_that_way = if direction is :earlier and present_end is some(end) {
+      spelling[spelling.size - 1] < end
+    } else {
+      moves_a_pin(held, spelling, direction)
     }
 
     if is_that_way { options.push(spelling) }
@@ -204,14 +207,25 @@ pub fn alternative(
   in_longest_runs(source, word, options[nearest])
 }
 
+// Whether the spelling has any of the word's pinned letters further in that direction.
+fn moves_a_pin(held: [Wanted], spelling: [Size], direction: Direction) -> Bool {
+  for index, place in spelling {
+    pin = held[index].pin else continue
+    if (if direction is :earlier { place < pin } else { place > pin }) { return true }
+  }
+
+  false
+}
+
+// `places` has the word's letters, in reading order and within `room`, whatever its pins.
+pub spec fn is_within(page: [Int], word: [Wanted], room: Span, places: [Size]) -> Bool {
+  places.size == word.size and rises(places) and every index, place in places {
+    room.start <= place < room.end and page.get(place) == word[index].letter
+  }
+}
+
 // `places` spells the word, starts at `from` or after, and ends no later than `last` does.
-pub spec fn is_between(
-  page: [Int],
-  word: [Wanted],
-  from: Int,
-  last: [Size],
-  places: [Size],
-) -> Bool {
+spec fn is_between(page: [Int], word: [Wanted], from: Int, last: [Size], places: [Size]) -> Bool {
   last.size == word.size > 0
     and spells(page, word, places)
     and from <= places[0]

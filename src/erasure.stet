@@ -284,7 +284,8 @@ pub fn Erasure.toggle_pin(edit self) -> Bool {
   true
 }
 
-// Pins the word at the caret somewhere else, but only where every letter that's placed still fits.
+// Pins all of the word at the caret somewhere else, but only where it crosses no other pin and
+// every letter that's placed still fits.
 pub fn Erasure.move_word(edit self, direction: Direction) {
   claim never panics
   claim changes_only_pins_at_caret(old @poem, @poem)
@@ -295,25 +296,22 @@ pub fn Erasure.move_word(edit self, direction: Direction) {
   }
 
   word = @poem.word_at_caret() else fail Refusal.no_word
-  current = @places_of(word) else fail Refusal.not_placed
+  all = wanted(@source.value, @poem.typed)
 
-  var freed = copy @poem
-  freed.unpin(word)
-  proof poem.letters_are_freer(freed.typed, @poem.typed)
-  (all, first) = (wanted(@source.value, freed.typed), word.letters.start)
-  earliest = placing.earliest(@source.letters, all)
-  latest = placing.latest(@source.letters, all, @places)
-  places = choosing.alternative(
-    @source.value,
-    all[first..word.letters.end],
-    earliest[first],
-    latest[first..word.letters.end],
-    current,
-    direction,
-  ) else fail Refusal.no_other_place
-  proof fits_between_pins(@source.value, freed, all, word, earliest, latest, places)
-  spec before = freed.typed
-  freed.pin(word, places)
-  proof pinning_fits(@source.value, before, freed.typed, word, places)
-  self = Erasure.new(@source, freed)
+  // The word moves from its places if it has them all, and otherwise from its pins.
+  var held = copy all[word.letters.start..word.letters.end]
+  if @places_of(word) is some(current) {
+    for index, place in current { held[index].pin = place }
+  } else if not @poem.has_pin(word) {
+    fail Refusal.not_placed
+  }
+
+  room = placing.room_to_move(@source.letters, all, @places, word.letters)
+  places =
+    choosing.alternative(@source.value, held, room, direction) else fail Refusal.no_other_place
+  proof fits_between_pins(@source.value, @poem, all, word, room, places)
+  var moved = copy @poem
+  moved.pin(word, places)
+  proof pinning_fits(@source.value, @poem.typed, moved.typed, word, places)
+  self = Erasure.new(@source, moved)
 }

@@ -85,6 +85,54 @@ test "a word that moves pushes its neighbors, but never off the page" {
   expect work.move_word(:later) fails :no_other_place
 }
 
+fn with_pin(prose: Str, pinned: Str, moves: Int = 0) -> Erasure {
+  var work = erasure_of(prose, pinned)
+  expect work.toggle_pin()
+  for _ in 0..moves { work.move_word(:later) }
+  work
+}
+
+test "a word that's partly pinned moves whole, though the mark is in it" {
+  var work = with_pin("seas then sea", "sea")
+  work.apply(:insert("s"))
+  expect work.stuck_at() == 3 and work.move_word(:later) fails :no_other_place
+  work.move_word(:earlier)
+  expect blackout.text(work) == "seas ████ ███" and work.poem.typed[3].pin == 3
+}
+
+test "it can move to a spelling that overlaps its pins" {
+  var work = with_pin("cat or not", "ca|t")
+  work.apply(:insert("r"))
+  expect work.move_word(:earlier) fails :no_other_place
+  work.move_word(:later)
+  expect blackout.text(work) == "ca█ █r ██t"
+}
+
+test "starting sooner isn't a move back, wherever the mark is" {
+  var work = with_pin("so the sea was", "sea")
+  work.apply(:insert("s"))
+  work.move_caret(:line_start)
+  work.apply(:insert(each("", "z ")))
+  expect work.move_word(:earlier) fails :no_other_place
+}
+
+test "a word that's past the mark doesn't move back over a letter that's placed, or a pin" {
+  var work = with_pin("was c was a was was", "was", moves: 3)
+  work.move_caret(:line_start)
+  work.apply(:insert("cz "))
+  for _ in 0..2 { work.move_word(:earlier) }
+  expect work.move_word(:earlier) fails :no_other_place
+  expect blackout.text(work) == "███ c was █ ███ ███"
+
+  work = with_pin("was it was", "it")
+  work.apply(:insert(" was"))
+  expect work.toggle_pin()
+  work.move_caret(:line_start)
+  work.apply(:insert("z "))
+  work.move_caret(:line_end)
+  expect work.move_word(:earlier) fails :no_other_place
+}
+
 // Words that have the same letters, or begin or end alike.
 const lookalikes: List<Text> = [
   "well", "we'll", "wel'l", "we", "ell", "swell", "wells", "well's", "l", "l'l",

@@ -66,7 +66,7 @@ fn Viewport.fit(edit self, work: Erasure, columns: Int, rows: Int) {
 
 fn end_of_word_at_caret(work: Erasure) -> Size? {
   word = try work.poem.word_at_caret()
-  work.places.get(word.letters.end - 1)
+  work.places.get(word.letters.end - 1) else work.poem.typed[word.glyphs.end - 1].pin
 }
 
 fn scrolled_to(first: Int, target: Int, size: Int, wanted_context: Int) -> Int {

@@ -1,4 +1,5 @@
 // What it means to find letters on a page, and a simple search that never misses.
+import ./glyphs { Span }
 
 // A letter of the poem, by its code on the page. A pinned letter may go only at that place.
 // Marks don't have to be found. But an apostrophe tells "we'll" from "well", and a hyphen lets a
@@ -156,6 +157,33 @@ pub fn latest(page: [Int], poem: [Wanted], known: [Size]) -> List<Size> {
   }
 
   places
+}
+
+// The places that these letters could be moved to, however the others then have to shift. `known`
+// is a longest placement, and needn't get as far as them.
+pub fn room_to_move(page: [Int], poem: [Wanted], known: [Size], letters: Span) -> Span {
+  proved require is_longest_placement(page, poem, known)
+  proved require letters.start < letters.end <= poem.size
+
+  claim result.end <= page.size and is_between_pins(poem, letters, result)
+
+  placed_before = earliest(page, poem).first_items(letters.start).last()
+  pin_before = poem[..letters.start].filter_map(one => one.pin).max()
+  placed_after = latest(page, poem, known).get(letters.end)
+  Span {
+    start: max(placed_before else -1, pin_before else -1) + 1,
+    end: placed_after else ceilings(page, poem)[letters.end - 1],
+  }
+}
+
+// No other letter's pin is in `room`, or on the wrong side of it.
+pub spec fn is_between_pins(poem: [Wanted], letters: Span, room: Span) -> Bool {
+  every index, one in poem {
+    if one.pin is some(pin) {
+      (if index < letters.start { pin < room.start })
+        and (if index >= letters.end { room.end <= pin })
+    }
+  }
 }
 
 // `places` has each letter of the word, in reading order and at its own pin if it has one.

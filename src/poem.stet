@@ -211,16 +211,6 @@ pub spec fn is_freer(freed: [Typed], held: [Typed]) -> Bool {
   }
 }
 
-pub proof fn letters_are_freer(freed: [Typed], held: [Typed]) {
-  require is_freer(freed, held)
-
-  claim is_freer(letters_in(freed), letters_in(held))
-
-  if freed.size > 0 {
-    letters_are_freer(freed[..freed.size - 1], held[..held.size - 1])
-  }
-}
-
 pub fn Poem.unpin(edit self, word: Word) {
   proved require @has_word(word)
 

@@ -32,31 +32,27 @@ spec fn has_room(source: Page, typed: [Typed], word: Word, places: [Size]) -> Bo
   }
 }
 
-// A spelling that lies between two placements of the whole poem crosses no pin.
+// What's true of the pins among the poem's letters is true of them among all of its glyphs.
 proof fn fits_between_pins(
   source: Page,
   written: Poem,
   all: [Wanted],
   word: Word,
-  early: [Size],
-  late: [Size],
+  room: Span,
   places: [Size],
 ) {
   require written.has_word(word) and asks_for(source, letters_in(written.typed), all)
-  require is_placement(source.letters, all, early) and word.letters.start < early.size
-  require is_placement(source.letters, all, late) and word.letters.end <= late.size
-  require choosing.is_between(
+  require word.letters.end <= all.size and placing.is_between_pins(all, word.letters, room)
+  require choosing.is_within(
     source.letters,
     all[word.letters.start..word.letters.end],
-    early[word.letters.start],
-    late[word.letters.start..word.letters.end],
+    room,
     places,
   )
 
   claim has_room(source, written.typed, word, places)
 
   letters_line_up(written.typed)
-  rises_by_steps(early)
 }
 
 proof fn pinning_fits(source: Page, before: [Typed], after: [Typed], word: Word, places: [Size]) {
