@@ -290,6 +290,9 @@ pub fn Erasure.move_word(edit self, direction: Direction) {
   claim never panics
   claim changes_only_pins_at_caret(old @poem, @poem)
 
+  // A move never costs the poem a letter.
+  claim @places.size >= old @places.size
+
   // Wherever the mark is, a word with a pinned letter is never said to have no place.
   claim if (old @poem).word_at_caret() is some(word) and (old @poem).has_pin(word) {
     succeeds or fails Refusal.no_other_place
@@ -313,5 +316,9 @@ pub fn Erasure.move_word(edit self, direction: Direction) {
   var moved = copy @poem
   moved.pin(word, places)
   proof pinning_fits(@source.value, @poem.typed, moved.typed, word, places)
-  self = Erasure.new(@source, moved)
+  after = Erasure.new(@source, moved)
+  spec early = placing.earliest(@source.letters, all)
+  spec late = placing.latest(@source.letters, all, @places)
+  proof loses_no_letter(self, after, all, early, late, word, room, places)
+  self = after
 }

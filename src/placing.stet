@@ -166,13 +166,16 @@ pub fn room_to_move(page: [Int], poem: [Wanted], known: [Size], letters: Span) -
   proved require letters.start < letters.end <= poem.size
 
   claim result.end <= page.size and is_between_pins(poem, letters, result)
+  claim is_between_placed(earliest(page, poem), latest(page, poem, known), letters, result)
 
-  placed_before = earliest(page, poem).first_items(letters.start).last()
+  (early, late) = (earliest(page, poem), latest(page, poem, known))
+  proof rises_by_steps(early)
+  proof rises_by_steps(late)
+  placed_before = early.first_items(letters.start).last()
   pin_before = poem[..letters.start].filter_map(one => one.pin).max()
-  placed_after = latest(page, poem, known).get(letters.end)
   Span {
     start: max(placed_before else -1, pin_before else -1) + 1,
-    end: placed_after else ceilings(page, poem)[letters.end - 1],
+    end: late.get(letters.end) else ceilings(page, poem)[letters.end - 1],
   }
 }
 
@@ -184,6 +187,16 @@ pub spec fn is_between_pins(poem: [Wanted], letters: Span, room: Span) -> Bool {
         and (if index >= letters.end { room.end <= pin })
     }
   }
+}
+
+// One placement has the earlier letters before `room`, and another has the later ones after it.
+pub spec fn is_between_placed(early: [Size], late: [Size], letters: Span, room: Span) -> Bool {
+  (every index, place in early {
+    if index < letters.start { place < room.start }
+  })
+    and every index, place in late {
+      if index >= letters.end { room.end <= place }
+    }
 }
 
 // `places` has each letter of the word, in reading order and at its own pin if it has one.

@@ -1,4 +1,4 @@
-// Why pins stay in order, and on their own letters.
+// Why pins stay in order and on their own letters, and why moving a word costs no letter.
 part of erasure
 
 // It's as if every letter that has a place were pinned there.
@@ -61,4 +61,77 @@ proof fn pinning_fits(source: Page, before: [Typed], after: [Typed], word: Word,
   require is_pinning(before, after, word, places)
 
   claim pins_fit(source, after)
+}
+
+// The earlier letters can take their earliest places, and the later ones their latest.
+proof fn loses_no_letter(
+  before: Erasure,
+  after: Erasure,
+  all: [Wanted],
+  early: [Size],
+  late: [Size],
+  word: Word,
+  room: Span,
+  places: [Size],
+) {
+  require identical(after.source, before.source)
+  require before.poem.has_word(word)
+    and is_pinning(before.poem.typed, after.poem.typed, word, places)
+  require asks_for(before.source.value, letters_in(before.poem.typed), all)
+  require is_placement(before.source.letters, all, early)
+    and is_placement(before.source.letters, all, late)
+  require early.size == late.size == before.places.size and word.letters.end <= all.size
+  require placing.is_between_pins(all, word.letters, room)
+  require placing.is_between_placed(early, late, word.letters, room)
+  require choosing.is_within(
+    before.source.letters,
+    all[word.letters.start..word.letters.end],
+    room,
+    places,
+  )
+
+  claim after.places.size >= before.places.size
+
+  letters_line_up(before.poem.typed)
+  letters_are_pinned(before.poem.typed, after.poem.typed, word.letters, places)
+  (page, asked) = (after.source.letters, wanted(after.source.value, after.poem.typed))
+  (first, end) = (word.letters.start, word.letters.end)
+  if early.size <= first {
+    prove is_placement(page, asked, early)
+  } else {
+    prove is_placement(page, asked, early[..first] + places + late[min(end, late.size)..])
+  }
+}
+
+spec fn is_repinned(
+  before: Typed,
+  after: Typed,
+  letter: Int,
+  letters: Span,
+  places: [Size],
+) -> Bool {
+  after.glyph == before.glyph
+    and if letters.start <= letter < letters.end {
+      after.pin == places.get(letter - letters.start)
+    } else {
+      after.pin == before.pin
+    }
+}
+
+proof fn letters_are_pinned(before: [Typed], after: [Typed], letters: Span, places: [Size]) {
+  require after.size == before.size and every index, one in before {
+    after[index].glyph == one.glyph
+      and if one.glyph.kind is :letter {
+        is_repinned(one, after[index], letters_before(before, index), letters, places)
+      }
+  }
+
+  claim letters_in(after).size == letters_in(before).size
+    and every letter, one in letters_in(before) {
+      is_repinned(one, letters_in(after)[letter], letter, letters, places)
+    }
+
+  if before.size > 0 {
+    letters_are_pinned(before[..before.size - 1], after[..after.size - 1], letters, places)
+  }
 }
