@@ -199,6 +199,21 @@ test "the page follows the poem, and can be scrolled by hand" {
   expect frame_after(tall, "{page_down}f").text().contains("lines 1–20 of 62")
 }
 
+const sample: Str = embed "sample.txt"
+
+test "PgDn and PgUp move eight lines, or as many as are in sight if that's fewer" {
+  for presses, lines in ["1–4", "5–8", "9–12", "13–16", "17–20", "21–24", "25–28", "27–30"] {
+    expect frame_after(sample, page_down.repeat(presses), (80, 15))
+      .text()
+      .contains(" {lines} of 30")
+  }
+
+  expect frame_after(sample, page_down.repeat(7) + page_up, (80, 15))
+    .text()
+    .contains(" 23–26 of 30")
+  expect frame_after(sample, page_down).text().contains(" 9–21 of 30")
+}
+
 test "the page follows a word that's moved with the caret at its start" {
   tall = "first omega\n" + "x\n".repeat(60) + "omega"
   expect frame_after(tall, "first omega{word_left}{forward}").text().contains("lines 43–62 of 62")
