@@ -25,6 +25,7 @@ None.
 15. On a page with no broken word, a poem with given pins is found just where it was before broken
     words were joined, and the same words are offered.
 16. A word that I've pinned can be moved whenever it has room, and moving it costs my poem no letter.
+17. PgDn and PgUp can bring every line of the page into sight, in any terminal that shows one.
 
 ## Other rules
 - Letters match whatever their case. Accents are ignored on a to z, ſ is an s and ı is an i. The
@@ -69,6 +70,8 @@ None.
   can go no further that way.` A word that has no pin, and isn't all placed, can't be moved.
 - The page scrolls to the letter before the caret, or to a word that's just been pinned, freed or
   moved.
+- PgDn and PgUp move eight lines, or as many as are in sight if that's fewer. Shift-← and Shift-→ do
+  the same by columns.
 - The words that remain stop where the rest of the poem would have no room. Each is listed once,
   but the count includes repeats.
 - A bad page is reported first, then a poem that can't be opened, then a bad folder, and then a

@@ -25,11 +25,20 @@ const columns_of_context = 12
 // What the page scrolls to keep in sight. That's nothing once it's been scrolled by hand.
 pub type Follows = caret | word_at_caret | nothing
 
-// The page's first row and column on the screen.
-pub data Viewport { top: Int = 0, left: Int = 0, follows: Follows = :caret }
+// The page's first row and column on the screen, and how many of each were last in sight.
+pub data Viewport {
+  top: Int = 0,
+  left: Int = 0,
+  rows: Int = 1,
+  columns: Int = 1,
+  follows: Follows = :caret,
+}
 
+// It moves no further than what's in sight, so that nothing is jumped over.
 pub fn Viewport.scroll(edit self, columns: Int, rows: Int) {
-  self = Viewport { top: @top + rows, left: @left + columns, follows: :nothing }
+  @top += rows.clamp(-@rows, @rows)
+  @left += columns.clamp(-@columns, @columns)
+  @follows = :nothing
 }
 
 pub fn show(current: App, edit viewport: Viewport, width: ui.Length) {
@@ -53,6 +62,7 @@ pub fn show(current: App, edit viewport: Viewport, width: ui.Length) {
 
 // This runs in every pass, so a second call must change nothing.
 fn Viewport.fit(edit self, work: Erasure, columns: Int, rows: Int) {
+  (@columns, @rows) = (columns, rows)
   if @follows is not :nothing {
     word_end = if @follows is :word_at_caret { end_of_word_at_caret(work) } else { none }
     spot = (word_end else work.place_before_caret()).map(place => work.source.spots[place])

@@ -6,6 +6,7 @@ import ./choosing { Direction }
 import ./erasure { Erasure }
 import ./model { Seen, letter_indexes, letters_of, placeable_count, read_on, seen_in }
 import ./page { Page }
+import ./page_view { Viewport }
 import ./picture
 import ./poem { Motion }
 import ./sights
@@ -267,7 +268,9 @@ fn Game.check_whole_words(self) {
 // Looks at the screen in each of its three looks, after scrolling by hand if `scroll` isn't 0.
 fn Game.check_screen(self, size: (Int, Int), scroll: (Int, Int) = (0, 0)) {
   var state = copy @state
-  if scroll != (0, 0) { state.viewport.scroll(scroll.0, scroll.1) }
+  if scroll != (0, 0) {
+    state.viewport = Viewport { left: scroll.0, top: scroll.1, follows: :nothing }
+  }
 
   // At first, the marker stops at the last letter that's placed before the caret.
   (showing, count) = (@showing_in_text(), placeable_count(@page, @poem))
