@@ -373,3 +373,15 @@ test "Ctrl-S makes no copy for the blanks that end a poem's file" with scenarios
     expect saved_names().size == 4
   })
 }
+
+test "a number isn't used again once its poem has been collected" with scenarios {
+  on_new_machine(() => {
+    toy = start("calm.txt")
+    press(toy, "the{new_poem}sea{new_poem}")
+    for name in saved_names().filter(name => name.contains("poem-001")) { remove(name) }
+    press(toy, "calm{save}")
+    expect status_of(toy) == "Saved poems/poem-003.txt and its page."
+    press(toy, list)
+    expect listed_in(toy) == ["003 calm", "002 sea"]
+  })
+}

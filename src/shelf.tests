@@ -40,6 +40,13 @@ test "a number that any file has is passed over" {
   expect Fs.files["poems/poem-001.txt"] == "hers" and Fs.files["poems/poem-002.page.svg"] == "his"
 }
 
+test "a save goes above the highest number, unless that has more than nine digits" {
+  Fs.write_file("poems/poem-041.page.svg", "his")
+  Fs.write_file("poems/poem-99999999999999999999.txt", "hers")
+  var shelf = Shelf.new("poems")
+  expect shelf.save(erasure_of(prose, "two")) == "poem-042"
+}
+
 const members_poems: List<Text> = ["one", "two", "three"]
 
 // Returns the name of each member's poem, or none if her save failed.
