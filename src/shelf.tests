@@ -47,6 +47,58 @@ test "a save goes above the highest number, unless that has more than nine digit
   expect shelf.save(erasure_of(prose, "two")) == "poem-042"
 }
 
+// A file that someone may put in the folder. It has `highest` as its number, if that counts.
+table Stray    | file: Str                       | highest: Int {
+  poem         | "poem-005.txt"                  | 5
+  draft        | "poem-020.draft"                | 20
+  page         | "poem-999.page.txt"             | 999
+  picture      | "poem-1200.page.svg"            | 1200
+  unpadded     | "poem-7.txt"                    | 7
+  padded       | "poem-000000000030.txt"         | 30
+  nine_digits  | "poem-999999999.draft"          | 999_999_999
+  ten_digits   | "poem-1000000000.page.svg"      | 0
+  huge         | "poem-99999999999999999999.txt" | 0
+  backup       | "poem-002.txt.bak"              | 0
+  other_ending | "poem-400.pdf"                  | 0
+  no_ending    | "poem-500"                      | 0
+  not_a_number | "poem-600a.txt"                 | 0
+  signed       | "poem-+700.txt"                 | 0
+  other_name   | "draft-800.txt"                 | 0
+}
+
+type Event = save | add(Stray) | take_away(u8)
+
+test "whatever comes and goes, a save takes the first free number above the highest" (
+  events: [Event; 16],
+) {
+  var shelf = Shelf.new("poems"), numbers = Map<Text, Int>()
+  for turn, event in events {
+    match event {
+      :add(stray) => {
+        Fs.write_file("poems/{stray.file}", "hers")
+        numbers[stray.file] = stray.highest
+      }
+      :take_away(choice) => {
+        file = numbers.keys().get(Int(choice % 8)) else continue
+        io.remove("poems/{file}")
+        _ = numbers.swap_remove(file)
+      }
+      :save => {
+        var number = (numbers.values().max() else 0) + 1
+        while numbers.any((file, _) => file.starts_with("poem-{number.zero_pad(3)}.")) {
+          number += 1
+        }
+
+        name = "poem-{number.zero_pad(3)}"
+        expect shelf.save(erasure_of(prose, "two{"!".repeat(turn)}")) == name
+        for ending in ["txt", "draft", "page.txt", "page.svg"] {
+          numbers["{name}.{ending}"] = if number <= 999_999_999 { number } else { 0 }
+        }
+      }
+    }
+  }
+}
+
 const members_poems: List<Text> = ["one", "two", "three"]
 
 // Returns the name of each member's poem, or none if her save failed.
