@@ -85,6 +85,9 @@ None.
   told so.
 - A blank poem isn't saved, and nor is one that the last save's four files still hold. A change to
   the pins alone is a change.
+- A save takes the first free number above the highest that's in the folder at that moment, on any
+  of the four kinds of file. A number of more than nine digits, apart from zeros at its start,
+  doesn't count as the highest. A number isn't free if a file has that name with any ending.
 - A save that fails partway leaves the files that it wrote, and the next one takes a new number.
 - The draft of `NAME.txt` is `NAME.draft`, beside it. A file with any other ending has no draft.
 - A poem's file is read as a paste is, without the blanks at its end, and the caret

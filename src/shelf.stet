@@ -151,11 +151,23 @@ fn holds(file: Path, contents: Str) -> Bool {
   found == contents
 }
 
-// Whoever creates the poem's file owns its number.
+// A longer number doesn't count as the highest in the folder.
+const max_counted_number = 999_999_999
+
+// The number of any of a save's four files.
+fn number_of(file: Str) -> Int? {
+  (name, ending) = file.cut('.')
+  if ending is not some("txt" | "draft" | "page.txt" | "page.svg") { return none }
+  number = try (try name.strip_prefix("poem-")).parse_digits(10)
+  if number <= max_counted_number { number } else { none }
+}
+
+// Takes the first free number above the highest. Whoever creates the poem's file owns its number.
 fn save_poem(folder: Path, poem: Str) -> Text {
   io.make_folders(folder)
-  taken = Set.of(io.list_names(folder).map(file => "{file.cut('.').0}"))
-  var number = 0
+  files = io.list_names(folder)
+  taken = Set.of(files.map(file => "{file.cut('.').0}"))
+  var number = files.filter_map(file => number_of(file)).max() else 0
   loop {
     number += 1
     name = "poem-{number.zero_pad(3)}"
