@@ -385,3 +385,16 @@ test "a number isn't used again once its poem has been collected" with scenarios
     expect listed_in(toy) == ["003 calm", "002 sea"]
   })
 }
+
+test "a poem that ends with a sign that takes in the next space opens with its pin" with scenarios {
+  on_new_machine(() => {
+    write_file("me.txt", "the sea and me")
+    leave(start("me.txt"), "sea{pin}\x1b[200~ \u{600} \x1b[201~")
+    before = files()
+    toy = start("--open poems/poem-001.txt")
+    expect status_of(toy) == "Opened poem-001.txt." and pinned_in(toy) == "seasea"
+    expect page_of(toy) == "███ sea ███ ██"
+    leave(toy, each(save, ""))
+    expect files() == before and saved_names().size == 4
+  })
+}
