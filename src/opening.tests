@@ -1,6 +1,9 @@
 import file_details
 import system { FakeDisk }
+import unicode
+import ./blackout
 import ./examples { erasure_of, first_save }
+import ./poem { Motion }
 import ./shelf { Shelf }
 
 with Fs, Disk, FileInfo, FileControl = FakeDisk.new()
@@ -28,6 +31,77 @@ test "a file agrees with its draft if it reads the same, whatever its line endin
 
   opened = open_on_calm()
   expect opened.draft is :agrees and opened.work.poem == work.poem.trimmed()
+}
+
+// Saves the poem in an empty folder, and opens it. Reading it mustn't call for a copy, either.
+fn check_opens_as_saved(work: Erasure, line_end: Str = "\n") {
+  io.remove_tree("poems")
+  save(work)
+  io.save("poems/poem-001.txt", io.read_text("poems/poem-001.txt").replace("\n", line_end))
+  opened = open_on_calm()
+  expect opened.draft is :agrees and opened.work.poem == work.poem.trimmed()
+  expect blackout.text(opened.work) == blackout.text(work)
+
+  var shelf = Shelf.new("poems")
+  shelf.set_origin(opened.file, opened.work)
+  expect shelf.still_in(opened.work) is not none and shelf.still_saved_as(opened.work) == "poem-001"
+}
+
+fn pinned_sea() -> Erasure {
+  var work = erasure_of("the sea and me, 1 🇺🇸 한", "sea")
+  expect work.toggle_pin()
+  work
+}
+
+test "a poem that nobody edited opens as it was saved, whatever odd character it ends with" {
+  set_time_limit(120s)
+  for code in 0..0x20000 {
+    char = Char.of(u32(code)) else continue
+    is_odd =
+      char.is_space() or unicode.char_width(char) == 0 or unicode.grapheme_count("{char} ") == 1
+    if not is_odd { continue }
+    for ending in ["{char} ", " {char}", " {char} \u{a0}"] {
+      var work = pinned_sea()
+      work.apply(:insert(ending))
+      check_opens_as_saved(work)
+    }
+  }
+}
+
+// Blanks, and pieces that Unicode joins to what's before or after them.
+table Odd      | text: Str {
+  space        | " "
+  line         | "\n"
+  tab          | "\t"
+  no_break     | "\u{a0}"
+  wide_space   | "\u{3000}"
+  joiner       | "\u{200d}"
+  selector     | "\u{fe0f}"
+  accent       | "\u{301}"
+  number_sign  | "\u{600}"
+  signed_space | "\u{600} "
+  signed_digit | "\u{600}1"
+  reph         | "\u{d4e}"
+  half_flag    | "🇺"
+  emoji        | "👩"
+  jamo         | "\u{1112}"
+  jamo_vowel   | "\u{1161}"
+  filler       | "\u{3164}"
+  half_form    | "स्"
+  letter       | "e"
+}
+
+test "and however such characters were typed, in any part of it" (
+  turns: [(Odd, Odd, Motion, Motion?); 6],
+) {
+  line_end = each("\n", "\r\n")
+  var work = pinned_sea()
+  for (first, second, motion, deletion) in turns {
+    work.apply(:insert(first.text + second.text))
+    work.move_caret(motion)
+    if deletion is some(how_far) { work.apply(:delete(how_far)) }
+    if not work.poem.text().is_blank() { check_opens_as_saved(work, line_end) }
+  }
 }
 
 test "any other edit costs the pins, but not the page" {
