@@ -26,6 +26,8 @@ None.
     words were joined, and the same words are offered.
 16. A word that I've pinned can be moved whenever it has room, and moving it costs my poem no letter.
 17. PgDn and PgUp can bring every line of the page into sight, in any terminal that shows one.
+18. A poem that nobody has edited agrees with its draft, whatever characters it has and whichever
+    version of the toy saved it.
 
 ## Other rules
 - Letters match whatever their case. Accents are ignored on a to z, ſ is an s and ı is an i. The
@@ -90,9 +92,9 @@ None.
   doesn't count as the highest. A number isn't free if a file has that name with any ending.
 - A save that fails partway leaves the files that it wrote, and the next one takes a new number.
 - The draft of `NAME.txt` is `NAME.draft`, beside it. A file with any other ending has no draft.
-- A poem's file is read as a paste is, without the blanks at its end, and the caret
-  goes to its end. It agrees with its draft, and still holds the poem, if it reads the same that
-  way. So other line endings aren't an edit, but another capital or comma is.
+- A poem's file is read as a paste is, without the blanks at its end, and the caret goes to its end.
+  It agrees with its draft, and still holds the poem, if it reads as the poem or as the poem's own
+  text would. So other line endings aren't an edit, but another capital or comma is.
 - A poem opens in the usual view, which is blacked out as far as the caret.
 - A poem opens as it was saved, even if the toy would now find it in other places. It's found
   afresh, and its free words may shift, once I type, delete, pin, free or move anything.

@@ -32,7 +32,7 @@ pub fn open(files: Files, starting_page: Frozen<Page>) -> Opened {
   claim never uses files except [io.read_text]
 
   text = io.read_text(files.poem) catch e { fail Refusal.unreadable(e) }
-  (work, how) = take_up(Poem.read(text), read_draft(files), starting_page)
+  (work, how) = take_up(text, read_draft(files), starting_page)
   Opened { file: files.poem, work, draft: how }
 }
 
@@ -47,27 +47,19 @@ fn read_draft(files: Files) -> Erasure? {
   draft.decode(text) else fail Refusal.damaged_draft(file)
 }
 
-fn take_up(
-  take written: Poem,
-  take saved: Erasure?,
-  starting_page: Frozen<Page>,
-) -> (Erasure, Match) {
-  proved require every one in written.typed { one.pin is none }
-
-  // The text is always the file's. Only a draft that agrees with it gives it any pins.
-  claim result.0.poem.text() == (old written).text()
+fn take_up(text: Str, take saved: Erasure?, starting_page: Frozen<Page>) -> (Erasure, Match) {
+  // The poem is always one that the file holds. Only a draft that agrees with it gives it any pins.
   claim match old saved {
     none => result.1 is :missing
       and identical(result.0.source, starting_page)
-      and result.0.poem == old written
-    some(work) if work.poem.text() == (old written).text() =>
-      result.1 is :agrees and identical(result.0, work)
+      and result.0.poem == Poem.read(text)
+    some(work) if work.poem.is_held_by(text) => result.1 is :agrees and identical(result.0, work)
     some(work) => result.1 is :edited
       and identical(result.0.source, work.source)
-      and result.0.poem == old written
+      and result.0.poem == Poem.read(text)
   }
 
-  work = saved else return (Erasure.new(starting_page, written), :missing)
-  if work.poem.text() == written.text() { return (work, :agrees) }
-  (Erasure.new(work.source, written), :edited)
+  work = saved else return (Erasure.new(starting_page, Poem.read(text)), :missing)
+  if work.poem.is_held_by(text) { return (work, :agrees) }
+  (Erasure.new(work.source, Poem.read(text)), :edited)
 }

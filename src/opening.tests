@@ -54,8 +54,9 @@ fn pinned_sea() -> Erasure {
 }
 
 test "a poem that nobody edited opens as it was saved, whatever odd character it ends with" {
-  set_time_limit(120s)
-  for code in 0..0x20000 {
+  // Each block gets a fresh disk, since one slows down over thousands of saves.
+  block = each(0..0x200)
+  for code in block * 0x100..(block + 1) * 0x100 {
     char = Char.of(u32(code)) else continue
     is_odd =
       char.is_space() or unicode.char_width(char) == 0 or unicode.grapheme_count("{char} ") == 1

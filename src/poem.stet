@@ -1,5 +1,6 @@
 // The poem as it's typed, with its caret and its pins. A pin belongs to a letter, so it stays with
 // that letter whatever is typed around it.
+import unicode
 import ./glyphs { Glyph, Span, Word, letter_count }
 
 // `pin` is the place on the page that a letter is held at.
@@ -37,6 +38,17 @@ pub fn Poem.read(text: Str) -> Poem {
   var pasted = Poem.new()
   pasted.insert(text)
   pasted.trimmed()
+}
+
+// Whether a file with this text holds the poem. Not every poem reads back as itself, since a sign
+// such as U+0600 takes in the blank after it, and a file ends without that. So it's enough that the
+// two read the same once neither ends with a blank.
+pub fn Poem.is_held_by(self, text: Str) -> Bool {
+  Poem.read(text).text() == @trimmed().text() or read_unpadded(text) == read_unpadded(@text())
+}
+
+fn read_unpadded(text: Str) -> Text {
+  Poem.read(unicode.split_suffix_where(text, char => "{char}".is_blank()).0).text()
 }
 
 // Without the blanks that end it, of any script, and with the caret at its end.

@@ -38,9 +38,7 @@ pub fn Shelf.still_in(self, work: Erasure) -> Path? {
   claim if result is not none {
     @origin is some(origin)
       and origin.poem.typed == work.poem.trimmed().typed
-      and any io.read_text(_, _) returned found {
-        Poem.read(found).text() == work.poem.trimmed().text()
-      }
+      and any io.read_text(_, _) returned found { work.poem.is_held_by(found) }
   }
 
   file = try @unchanged_from(work)
@@ -51,7 +49,7 @@ pub fn Shelf.still_in(self, work: Erasure) -> Path? {
 // that name hold it.
 pub fn Shelf.still_saved_as(self, work: Erasure) -> Text? {
   claim if result is not none {
-    any io.read_text(_, _) returned found { Poem.read(found).text() == work.poem.trimmed().text() }
+    any io.read_text(_, _) returned found { work.poem.is_held_by(found) }
   }
 
   name = name_of(try @unchanged_from(work))
@@ -69,7 +67,7 @@ fn reads_as(file: Path, written: Poem) -> Bool {
   details = io.stat(file) catch io.Error(_) { return false }
   if details?.kind is not some(:file) { return false }
   found = io.read_text(file) catch io.Error(_) { return false }
-  Poem.read(found).text() == written.trimmed().text()
+  written.is_held_by(found)
 }
 
 // Returns the name that the files begin with, or none if there's no poem. Nothing is written if
