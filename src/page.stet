@@ -136,9 +136,10 @@ pub fn Page.word_at(self, place: Size) -> Word { @words[@spots[place].word] }
 
 // Whether the letter at `place` is the first of a broken word's second or later part.
 pub fn Page.follows_break(self, place: Size) -> Bool {
-  @has_broken_word
-    and @word_at(place).letters.start < place
-    and @has_line_end_between(place - 1, place)
+  before = @spots.get(place - 1) else return false
+
+  // Within a word, only a break puts more than an apostrophe between two letters.
+  before.word == @spots[place].word and @spots[place].glyph - before.glyph > 2
 }
 
 // Only the page's own line ends count, and not those of wrapping.
