@@ -24,7 +24,8 @@ None.
 14. If I'm offered a broken word and type it, it's found.
 15. On a page with no broken word, a poem with given pins is found just where it was before broken
     words were joined, and the same words are offered.
-16. A word that I've pinned can be moved whenever it has room, and moving it costs my poem no letter.
+16. A word that I've pinned can be moved whenever it has room, and moving it costs my poem no
+    letter.
 17. PgDn and PgUp can bring every line of the page into sight, in any terminal that shows one.
 18. A poem that nobody has edited agrees with its draft, whatever characters it has and whichever
     version of the toy saved it.
@@ -67,9 +68,10 @@ None.
   letters. It never moves so far that a letter that was placed no longer fits, and never
   crosses another word's pin.
 - A word with a pinned letter moves wherever the mark is, even if the mark is still there
-  afterwards. It moves whole, from its pins. If its other letters don't fit around those, any
-  spelling that takes a pinned letter that way counts. With nowhere to go, the status is `That word
-  can go no further that way.` A word that has no pin, and isn't all placed, can't be moved.
+  afterwards. It moves whole, from its pins if it isn't all placed. If its other letters don't fit
+  around those, any spelling that takes a pinned letter that way counts. With nowhere to go, the
+  status is `That word can go no further that way.` A word that has no pin, and isn't all placed,
+  can't be moved.
 - The page scrolls to the letter before the caret, or to a word that's just been pinned, freed or
   moved.
 - PgDn and PgUp move eight lines, or as many as are in sight if that's fewer. Shift-← and Shift-→ do

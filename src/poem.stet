@@ -236,6 +236,8 @@ pub fn Poem.unpin(edit self, word: Word) {
 }
 
 pub fn Poem.has_pin(self, word: Word) -> Bool {
+  claim result == any index in word.glyphs.start..word.glyphs.end { @typed[index].pin is not none }
+
   @typed[word.glyphs.start..word.glyphs.end].any(typed => typed.pin is not none)
 }
 
