@@ -5,30 +5,24 @@ None.
 
 ## Rules that must always hold
 1. Every letter that I see on the blacked-out page is the source's own, in its original position,
-   and read in order they spell my poem.
+   and read in order they spell my poem. A draft that would show anything else is refused.
 2. If my poem can be found around my pinned words, it's found.
 3. If it can't, the mark is on the first letter that can't be placed.
 4. A word that I've pinned stays where it is until I free it, move it or delete it.
 5. As many of my words as possible are whole words of the page, and the rest are pieced together
    from nearby letters. For a poem that's just been opened, rule 11 comes first.
-6. A word that I'm offered really fits at the caret.
-7. My poem isn't lost when I leave.
+6. If I'm offered a word, broken or not, and type it at the caret, it's found.
+7. My poem isn't lost when I leave, or when I open another.
 8. If the toy lets me start writing, it could save in my folder when it started.
-9. No file that was in the folder, or that another member saves there, is ever replaced or removed.
+9. No file that I open, that was in the folder, or that another member saves there, is ever changed,
+   replaced or removed.
 10. The word and line that the status names are those of the marked letter.
-11. A poem that opens from a draft that agrees with it has the same words, the same pins and the
+11. A poem that nobody has edited agrees with its draft, whatever characters it has and whichever
+    version of the toy saved it. A poem that agrees opens with the same words, the same pins and the
     same blacked-out page as when it was saved.
-12. Opening a poem never loses the one that I was writing, and never changes the files that I open.
-13. Whatever a draft holds, the toy either refuses it or shows only its page's own letters, in
-    order.
-14. If I'm offered a broken word and type it, it's found.
-15. On a page with no broken word, a poem with given pins is found just where it was before broken
-    words were joined, and the same words are offered.
-16. A word that I've pinned can be moved whenever it has room, and moving it costs my poem no
+12. A word that I've pinned can be moved whenever it has room, and moving it costs my poem no
     letter.
-17. PgDn and PgUp can bring every line of the page into sight, in any terminal that shows one.
-18. A poem that nobody has edited agrees with its draft, whatever characters it has and whichever
-    version of the toy saved it.
+13. PgDn and PgUp can bring every line of the page into sight, in any terminal that shows one.
 
 ## Other rules
 - Letters match whatever their case. Accents are ignored on a to z, ſ is an s and ı is an i. The
