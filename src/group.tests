@@ -3,6 +3,7 @@ import sim
 import tasks
 import unix
 import server/scenarios { HostProcess, becomes_true, main_host, start_command, write_file }
+import ./keyboard { quit }
 import ./main
 
 fn start_in_group() -> HostProcess { start_command("--out group", has_terminal: true) }
@@ -24,7 +25,7 @@ test "eight toys can start at once, and they leave the folder as it was" with sc
     simulate(only: [], () => {
       for toy in List.filled_by(8, _ => start_in_group()) {
         expect has_started(toy)
-        toy.type_text("\x11")
+        toy.type_text(quit)
         expect toy.wait_for_exit(5s) == 0
       }
     })
@@ -32,7 +33,7 @@ test "eight toys can start at once, and they leave the folder as it was" with sc
     expect files_on_host() == before
     next = start_in_group()
     expect has_started(next)
-    next.type_text("call\x11")
+    next.type_text("call{quit}")
     expect next.wait_for_exit(5s) == 0 and files_on_host()["group/poem-002.txt"] == "call\n"
   })
 }

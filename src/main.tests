@@ -5,6 +5,7 @@ import sockets { FakeSignals }
 import system { FakeDisk, FakeEnv, FakeLog, FakeStdin, FakeStdout }
 import unix { FakeTerminal }
 import extra/tui
+import ./keyboard { ctrl_c, paste, quit, save }
 
 with Env = FakeEnv.new(),
   Fs, Disk, FileInfo, FileControl = FakeDisk.new(),
@@ -17,14 +18,14 @@ with Env = FakeEnv.new(),
 test "Ctrl-Q quits, and the terminal is put back" {
   // If the key were lost, the program would rightly keep running.
   run_as_written()
-  Stdin.after(2s, "\x11")
+  Stdin.after(2s, quit)
   expect main() == 0 and Terminal.mode is :normal
   expect Stdout.out.contains("Call me Ishmael")
 }
 
 test "Ctrl-C isn't a success" {
   run_as_written()
-  Stdin.after(1s, "\x03")
+  Stdin.after(1s, ctrl_c)
   expect main() == 130
 }
 
@@ -37,7 +38,7 @@ test "the terminal is put back after SIGTERM" {
 
 test "output that's still unsent at the end is sent, so pasting is put back too" {
   run_as_written()
-  if each(true, false) { Signals.after(1s, :term) } else { Stdin.after(1s, "\x11") }
+  if each(true, false) { Signals.after(1s, :term) } else { Stdin.after(1s, quit) }
   _ = main()
   expect Stdout.out.utf8_lossy().split_text("\x1b[?2004h").last()?.contains("\x1b[?2004l") == true
 }
@@ -59,7 +60,7 @@ SlowTerminal is Stdout {
 // Types a key every tenth of a second from 1s on, and returns what the terminal shows at 30s.
 fn screen_after_typing(keys: Str, slow: SlowTerminal) -> Text {
   for index, key in keys.char_list() { Stdin.after(1s + 100ms * index, "{key}") }
-  Stdin.after(31s, "\x11")
+  Stdin.after(31s, quit)
   tasks.all(
     () => with Stdout = copy slow { main() },
     () => {
@@ -96,7 +97,7 @@ test "it shows the page that it's given" {
   run_as_written()
   Env.arguments = ["page.txt"]
   Fs.write_file("page.txt", "It was a dark night.")
-  Stdin.after(1s, "\x11")
+  Stdin.after(1s, quit)
   expect main() == 0 and Stdout.out.contains("It was a dark night.")
 }
 
@@ -114,7 +115,7 @@ test "a folder that can't be made is refused before the screen is taken over" {
   folder = each("page.txt", "page.txt/poems")
   Env.arguments = ["page.txt", "--out", folder]
   Fs.write_file("page.txt", "call me")
-  Stdin.after(1s, "call\x11")
+  Stdin.after(1s, "call{quit}")
   expect main() == 1 and not Terminal.has_set_mode and Stdout.out.is_empty()
   expect Log.lines is [line] and line.contains(folder) and line.contains("--out")
   expect Fs.files["page.txt"] == "call me"
@@ -146,7 +147,7 @@ test "if she may start writing, her poem can be saved, and otherwise the folder 
   }
 
   before = copy Fs.files
-  Stdin.after(1s, "call\x11")
+  Stdin.after(1s, "call{quit}")
   exit_code = main()
   if Terminal.has_set_mode {
     expect exit_code == 0 and Fs.files["group/poem-001.txt"] == "call\n"
@@ -167,7 +168,7 @@ test "the poem is saved however the writer leaves" {
   run_as_written()
   Env.arguments = ["--out", "group"]
   Stdin.after(1s, "call me")
-  match each("\x11", "\x03", "hang up", "SIGTERM", "SIGINT") {
+  match each(quit, ctrl_c, "hang up", "SIGTERM", "SIGINT") {
     "hang up" => Signals.after(2s, :hup)
     "SIGTERM" => Signals.after(2s, :term)
     "SIGINT" => Signals.after(2s, :int)
@@ -181,10 +182,7 @@ test "the poem is saved however the writer leaves" {
 
 test "a pasted poem keeps its stanza breaks" {
   run_as_written()
-  Stdin.after(
-    1s,
-    "\x1b[200~never mind{each("\n\n", "\r\r", "\r\n\r\n")}the watery world\x1b[201~\x11",
-  )
+  Stdin.after(1s, paste("never mind{each("\n\n", "\r\r", "\r\n\r\n")}the watery world") + quit)
   expect main() == 0 and Fs.files["poems/poem-001.txt"] == "never mind\n\nthe watery world\n"
 }
 
@@ -201,7 +199,7 @@ fn main_as_disk_fills() -> u8 {
 
 test "a poem that can't be saved is printed" {
   run_as_written()
-  Stdin.after(1s, "call me\x11")
+  Stdin.after(1s, "call me{quit}")
   expect main_as_disk_fills() == 1 and Stdout.out.contains("Call me ████████ ")
   expect Stdout.out.ends_with("█\n\ncall me\n")
 }
@@ -238,16 +236,16 @@ BuggyDisk is Fs {
 test "a panic costs only its own key, and the poem is still saved" {
   run_as_written()
   sim.allow_panics(1)
-  Stdin.after(1s, "call\x13 me")
-  Stdin.after(3s, "\x11")
+  Stdin.after(1s, "call{save} me")
+  Stdin.after(3s, quit)
   with Fs = BuggyDisk { from: Clock.now() + 500ms, until: Clock.now() + 2s } { expect main() == 0 }
   expect Fs.files["poems/poem-001.txt"] == "call me\n" and not Fs.files.has("poems/poem-002.txt")
 }
 
 test "a poem is saved again on leaving if the leader has collected its files" {
   run_as_written()
-  Stdin.after(1s, "call me\x13")
-  Stdin.after(3s, "\x11")
+  Stdin.after(1s, "call me{save}")
+  Stdin.after(3s, quit)
   _ = tasks.all(
     () => main(),
     () => {
@@ -270,7 +268,7 @@ test "a poem that can't be saved is still in sight when its page is a whole chap
   run_as_written()
   Env.arguments = ["page.txt"]
   Fs.write_file("page.txt", "call me the sea\n".repeat(3000))
-  Stdin.after(1s, "Sea, me!\x11")
+  Stdin.after(1s, "Sea, me!{quit}")
   expect main_as_disk_fills() == 1 and last_screenful().has("Sea, me!")
 }
 
@@ -279,7 +277,7 @@ test "however she leaves, nothing is printed after a poem that can't be saved" (
   Env.arguments = ["page.txt"]
   Fs.write_file("page.txt", "sea {prose}")
   Stdin.after(1s, "Sea,\rme!")
-  match each("\x11", "\x03", "SIGTERM") {
+  match each(quit, ctrl_c, "SIGTERM") {
     "SIGTERM" => Signals.after(2s, :term)
     key => Stdin.after(2s, key)
   }

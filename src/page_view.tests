@@ -1,5 +1,6 @@
 // Scrolls the page by its keys in terminals of any size, and reads what's in sight off the screen.
 import system { FakeDisk }
+import ./keyboard { page_down, page_up, shift_left, shift_right }
 import ./page { Page }
 import ./view { State }
 
@@ -40,7 +41,7 @@ test "each press moves by eight lines or a screenful, so every line comes into s
   if shown.is_empty() { return }
 
   step = min(shown.size, 8)
-  for (key, direction) in [("\x1b[6~", 1), ("\x1b[5~", -1)] {
+  for (key, direction) in [(page_down, 1), (page_up, -1)] {
     var seen = Set.of(shown)
     for _ in 0..count.ceil_div(step) {
       top = (shown[0] + direction * step).clamp(0, count - shown.size)
@@ -58,7 +59,7 @@ test "every column comes into sight too" {
   var screen = Screen.new(signs().join("") + "a", (each(0..=30), 24), 0)
   if screen.in_sight_after("").is_empty() { return }
 
-  for key in ["\x1b[1;2C", "\x1b[1;2D"] {
+  for key in [shift_right, shift_left] {
     var seen = Set.of(screen.in_sight_after(""))
     for _ in 0..count { seen.extend(screen.in_sight_after(key)) }
     expect seen.size == count

@@ -3,18 +3,11 @@ import tasks
 import extra/term_ui as ui
 import extra/tui
 import server/scenarios { HostProcess, main_host, read_file, start_command, write_file }
+import ./keyboard {
+  backspace, bare_escape, ctrl_c, forward, home, list, look, new_poem, page_down, paste, pin, quit,
+  save,
+}
 import ./main
-
-const pin = "\x10"
-const forward = "\x06"
-const look = "\x0f"
-const save = "\x13"
-const new_poem = "\x0e"
-const quit = "\x11"
-const list = "\x12"
-const escape = "\x1b"
-const page_down = "\x1b[6~"
-const home = "\x1b[H"
 
 fn on_new_machine(story: fn()) {
   scenarios.run(main.main, autostart: false, () => {
@@ -220,7 +213,8 @@ test "an opened poem that ends up as it was isn't saved again" with scenarios {
     toy = start("--open {each("poems", "./poems/../poems")}/poem-001.txt")
     leave(
       toy,
-      each("", home, " \r", "s\x7f", "{pin}\x7f\x7f\x7fsea{forward}") + each("", save, new_poem),
+      each("", home, " \r", "s{backspace}", "{pin}{backspace.repeat(3)}sea{forward}")
+        + each("", save, new_poem),
     )
     expect files() == before
   })
@@ -270,7 +264,7 @@ test "Ctrl-S saves an opened poem that lacks any of its four files" with scenari
 test "going back on a revision that was saved is another revision" with scenarios {
   on_new_machine(() => {
     make_first_save()
-    leave(start("--open poems/poem-001.txt"), "!{save}\x7f")
+    leave(start("--open poems/poem-001.txt"), "!{save}{backspace}")
     expect read_file("poems/poem-002.txt") == "the sea!\n"
     expect read_file("poems/poem-003.txt") == "the sea\n"
   })
@@ -296,7 +290,7 @@ test "Enter saves my poem and opens the other, and Esc leaves things as they wer
     press(toy, list)
     expect listed_in(toy) == ["002 was calm", "001 the sea"] and selected_in(toy) == "002 was calm"
     press(toy, "x")
-    press(toy, escape)
+    press(toy, bare_escape)
     expect poem_of(toy) == "the sea"
 
     press(toy, new_poem)
@@ -354,7 +348,7 @@ test "my poem is saved however I leave from the list" with scenarios {
     make_first_save()
     toy = start("calm.txt")
     press(toy, "was{list}")
-    match each(quit, "\x03", "SIGTERM") {
+    match each(quit, ctrl_c, "SIGTERM") {
       "SIGTERM" => toy.signal(:term)
       key => toy.type_text(key)
     }
@@ -389,7 +383,7 @@ test "a number isn't used again once its poem has been collected" with scenarios
 test "a poem that ends with a sign that takes in the next space opens with its pin" with scenarios {
   on_new_machine(() => {
     write_file("me.txt", "the sea and me")
-    leave(start("me.txt"), "sea{pin}\x1b[200~ \u{600} \x1b[201~")
+    leave(start("me.txt"), "sea{pin}" + paste(" \u{600} "))
     before = files()
     toy = start("--open poems/poem-001.txt")
     expect status_of(toy) == "Opened poem-001.txt." and pinned_in(toy) == "seasea"

@@ -1,26 +1,12 @@
 // A Session runs the view with no terminal.
 import system { FakeDisk }
+import ./keyboard {
+  back, backspace, ctrl_w, down, end, escape, forward, home, list, look, new_poem, page_down,
+  page_up, paste, pin, right, save, shift_left, up, word_left,
+}
 import ./page { Page }
 
 with Fs, Disk, FileInfo, FileControl = FakeDisk.new()
-
-const pin = "\x10"
-const back = "\x02"
-const forward = "\x06"
-const look = "\x0f"
-const save = "\x13"
-const new_poem = "\x0e"
-const list = "\x12"
-const escape = "\x1b[27u"  // A bare Esc would be read with the next key, as Alt.
-const up = "\x1b[A"
-const down = "\x1b[B"
-const page_up = "\x1b[5~"
-const home = "\x1b[H"
-const end = "\x1b[F"
-const right = "\x1b[C"
-const word_left = "\x1b[1;5D"
-const page_down = "\x1b[6~"
-const shift_left = "\x1b[1;2D"
 
 const prose = "The season of light,\nand the sea at last."
 
@@ -63,7 +49,7 @@ test "the status names the marked letter's word and line" {
   page = "the sea was calm"
   expect status_after(page, "the\r\rcalm lake")
     == "No “l” is left on the page. It's in “lake”, on line 3."
-  expect status_after(page, "\x1b[200~the Breeze's{"\ra".repeat(7)}\x1b[201~")
+  expect status_after(page, paste("the Breeze's{"\ra".repeat(7)}"))
     == "This page has no “B”. It's in “Breeze's”, on line 1."
   expect status_after(page, "was{pin}{home}calm ")
     == "No “c” is left around the pinned words. It's in “calm”, on line 1."
@@ -72,7 +58,7 @@ test "the status names the marked letter's word and line" {
 test "the status wraps for a long word, but leaves room for the poem" {
   word = "z".repeat(200)
   expect screen_after(word).replace("\n", "").replace(" ", "").contains("“{word}”,online1.")
-  expect screen_after("\x1b[200~{word.repeat(15)}\x1b[201~").contains("││ zzz")
+  expect screen_after(paste(word.repeat(15))).contains("││ zzz")
 }
 
 test "on a small screen, a status that wraps leaves a row each of the page and the poem" {
@@ -163,7 +149,7 @@ test "the page follows a word that's moved, though it's past the mark" {
 
 test "words that shift are named and highlighted until the next key" {
   expect screen_after("sea o").contains("Shifted “sea” to make room.")
-  expect screen_after("sea o\x7f").contains("Shifted “sea” back.")
+  expect screen_after("sea o{backspace}").contains("Shifted “sea” back.")
   expect text_in(frame_after(prose, "sea o"), page_view.just_shifted) == "sea"
   expect text_in(frame_after(prose, "sea of"), page_view.just_shifted) == ""
 }
@@ -189,7 +175,7 @@ test "the reminder of the keys fits in 80 columns" {
 }
 
 test "a pasted poem is found" {
-  expect screen_after("\x1b[200~light\rat last\x1b[201~").contains("▇▇▇ ▇▇▇ ▇▇▇ at last.")
+  expect screen_after(paste("light\rat last")).contains("▇▇▇ ▇▇▇ ▇▇▇ at last.")
 }
 
 test "the page follows the poem, and can be scrolled by hand" {
@@ -261,7 +247,8 @@ test "the arrows and the page keys move through the list, which always starts at
 test "typing in the list does nothing, and Esc goes back to the screen as it was" {
   fill_folder(3)
   before = copy Fs.files
-  var typing = "\t\x7f\x17{pin}{back}{forward}{look}{save}{new_poem}{list}\x1b[200~a\rb\x1b[201~"
+  var typing =
+    "\t{backspace}{ctrl_w}{pin}{back}{forward}{look}{save}{new_poem}{list}" + paste("a\rb")
   for code in 32..127 { typing.push_char(Char(u8(code))) }
   expect selected_after(down + typing) == "002"
 

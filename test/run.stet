@@ -8,6 +8,8 @@ import settings
 import tasks
 import extra/tui
 
+const quit = "\x11"  // Ctrl-Q
+
 // Plays the program's output on `screen`, which is a terminal emulator, until that shows `text`.
 fn wait_for(terminal: net.Conn, edit screen: tui.Pane, text: Str) {
   while not screen.frame(0).text().contains(text) {
@@ -33,7 +35,7 @@ fn main() {
   wait_for(terminal, edit screen, "Call me Ishmael")
   terminal.add("some years".bytes)
   wait_for(terminal, edit screen, "▇▇▇▇ ▇▇ ▇▇▇▇▇▇▇▇ Some years")
-  terminal.add("\x11".bytes)
+  terminal.add(quit.bytes)
 
   // Read to the end, since it can't end while the terminal's buffer is full.
   while tasks.limit_waits(10s, () => terminal.next()) is not none {}
