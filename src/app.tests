@@ -1,25 +1,16 @@
 import system { FakeDisk }
 import tasks
 import ./blackout
-import ./examples { first_save }
+import ./examples { first_save, save_as_first, writing }
 
 with Fs, Disk, FileInfo, FileControl = FakeDisk.new()
 
-fn writing(text: Str) -> App {
-  var current = App.new(Page.new("the sea was calm"), "poems")
-  current.act(:write(:insert(text)))
-  current
-}
-
-fn make_first_save() {
-  var hers = Shelf.new("poems")
-  _ = hers.save(first_save())
-}
+const calm = "the sea was calm"
 
 test "whatever the disk does, opening a poem loses neither it nor mine" {
-  make_first_save()
+  save_as_first(first_save())
   before = copy Fs.files
-  var mine = writing("was")
+  var mine = writing(calm, "was")
   mine.act(:toggle_pin)
   written = copy mine.work
   simulate(() => mine.act(:open("poem-001")))
@@ -37,10 +28,10 @@ test "whatever the disk does, opening a poem loses neither it nor mine" {
 }
 
 test "members who open a poem at the same moment all keep their own" {
-  make_first_save()
+  save_as_first(first_save())
   poems = ["sea", "was", "calm"]
   opened = simulate(only: [], () => tasks.map(poems, text => {
-    var mine = writing(text)
+    var mine = writing(calm, text)
     mine.act(:open("poem-001"))
     mine.work.poem
   }))
@@ -52,7 +43,7 @@ test "members who open a poem at the same moment all keep their own" {
 
 test "a poem that's opened as it's being saved is whole, with all of its draft or none" {
   Fs.write_file("poems/notes.txt", "notes")
-  var mine = writing("")
+  var mine = writing(calm)
   simulate(only: [], () => {
     _ = tasks.all(
       () => while not mine.has_just_opened {
@@ -60,7 +51,7 @@ test "a poem that's opened as it's being saved is whole, with all of its draft o
         expect not mine.notice.contains(".draft")
         _ = tasks.sleep(1ms)
       },
-      () => make_first_save(),
+      () => save_as_first(first_save()),
     )
   })
 

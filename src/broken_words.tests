@@ -2,16 +2,11 @@
 import system { FakeDisk }
 import ./app { App }
 import ./blackout
+import ./examples { writing }
 import ./page { Page }
 import ./vocabulary
 
 with Fs, Disk, FileInfo, FileControl = FakeDisk.new()
-
-fn writing(prose: Str, poem: Str = "") -> App {
-  var toy = App.new(Page.new(prose), "poems")
-  toy.act(:write(:insert(poem)))
-  toy
-}
 
 fn page_of(toy: App) -> Text { blackout.text(toy.work) }
 

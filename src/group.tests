@@ -2,9 +2,10 @@
 import sim
 import tasks
 import unix
-import server/scenarios { HostProcess, becomes_true, main_host, start_command, write_file }
+import server/scenarios { HostProcess, becomes_true, start_command, write_file }
 import ./keyboard { quit }
 import ./main
+import ./toys { files }
 
 fn start_in_group() -> HostProcess { start_command("--out group", has_terminal: true) }
 
@@ -12,13 +13,11 @@ fn has_started(toy: HostProcess) -> Bool {
   becomes_true(5s, () => toy.terminal_output().contains("Type a poem."))
 }
 
-fn files_on_host() -> Map<Text, List<u8>> { main_host().edit_disk(disk => copy disk.files) }
-
 test "eight toys can start at once, and they leave the folder as it was" with scenarios {
   scenarios.run(main.main, autostart: false, () => {
     write_file("group/poem-001.txt", "hers")
     write_file("group/notes.txt", "notes")
-    before = files_on_host()
+    before = files()
 
     // By default a toy may be held up for seconds at each file, which is longer than these waits.
     sim.set_max_delay(100ms)
@@ -30,18 +29,18 @@ test "eight toys can start at once, and they leave the folder as it was" with sc
       }
     })
 
-    expect files_on_host() == before
+    expect files() == before
     next = start_in_group()
     expect has_started(next)
     next.type_text("call{quit}")
-    expect next.wait_for_exit(5s) == 0 and files_on_host()["group/poem-002.txt"] == "call\n"
+    expect next.wait_for_exit(5s) == 0 and files()["group/poem-002.txt"] == "call\n"
   })
 }
 
 test "a signal as the toy starts ends it, and leaves no trial file" with scenarios {
   scenarios.run(main.main, autostart: false, () => {
     write_file("group/notes.txt", "notes")
-    before = files_on_host()
+    before = files()
     signal: unix.SignalKind = each(:int, :term, :hup, :quit)
     toy = start_in_group()
     (exit_code, signaled) = sim.pause_at_file_operation(
@@ -55,6 +54,6 @@ test "a signal as the toy starts ends it, and leaves no trial file" with scenari
     )
 
     if signaled is not none { expect exit_code == Int(signal.exit_code()) }
-    expect files_on_host() == before
+    expect files() == before
   })
 }

@@ -2,16 +2,11 @@ import file_details
 import system { FakeDisk }
 import unicode
 import ./blackout
-import ./examples { erasure_of, first_save }
+import ./examples { erasure_of, first_save, save_as_first }
 import ./poem { Motion }
 import ./shelf { Shelf }
 
 with Fs, Disk, FileInfo, FileControl = FakeDisk.new()
-
-fn save(work: Erasure) {
-  var shelf = Shelf.new("poems")
-  expect shelf.save(work) == "poem-001"
-}
 
 fn open_on_calm() -> Opened {
   files = Files { poem: "poems/poem-001.txt", draft: "poems/poem-001.draft" }
@@ -23,7 +18,7 @@ fn has_pins(work: Erasure) -> Bool { work.poem.typed.any(one => one.pin is not n
 test "a file agrees with its draft if it reads the same, whatever its line endings" {
   var work = erasure_of("sea and sea", "sea\n\nand| \n")
   expect work.toggle_pin()
-  save(work)
+  save_as_first(work)
   Fs.write_file(
     "poems/poem-001.txt",
     each("sea\n\nand\n", "sea\n\nand", "\u{feff}sea\r\n\r\nand\r\n", "sea\n\nand\t\u{200b}\n\n"),
@@ -36,7 +31,7 @@ test "a file agrees with its draft if it reads the same, whatever its line endin
 // Saves the poem in an empty folder, and opens it. Reading it mustn't call for a copy, either.
 fn check_opens_as_saved(work: Erasure, line_end: Str = "\n") {
   io.remove_tree("poems")
-  save(work)
+  save_as_first(work)
   io.save("poems/poem-001.txt", io.read_text("poems/poem-001.txt").replace("\n", line_end))
   opened = open_on_calm()
   expect opened.draft is :agrees and opened.work.poem == work.poem.trimmed()
@@ -106,7 +101,7 @@ test "and however such characters were typed, in any part of it" (
 }
 
 test "any other edit costs the pins, but not the page" {
-  save(first_save())
+  save_as_first(first_save())
   edited = each("The sea", "the sea,", " the sea", "the\nsea", "the", "")
   Fs.write_file("poems/poem-001.txt", "{edited}\n")
   opened = open_on_calm()
@@ -123,7 +118,7 @@ test "a text is read as a paste is" {
 }
 
 test "a poem or a draft that can't be read is refused by name" {
-  save(first_save())
+  save_as_first(first_save())
   name = "poems/poem-001.{each("txt", "draft")}"
   file: Path = "poems/{name.trim_prefix("poems/")}"
   match each("not text", "locked", "folder") {
@@ -144,7 +139,7 @@ test "a poem or a draft that can't be read is refused by name" {
 }
 
 test "a bad draft is refused even if the poem has been edited" {
-  save(first_save())
+  save_as_first(first_save())
   Fs.write_file("poems/poem-001.txt", "sea sky")
   Fs.write_file("poems/poem-001.draft", "")
   expect open_on_calm() fails :damaged_draft(_)
