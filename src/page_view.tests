@@ -2,6 +2,7 @@
 import system { FakeDisk }
 import ./keyboard { page_down, page_up, shift_left, shift_right }
 import ./page { Page }
+import ./sights { Screen }
 import ./view { State }
 
 with Fs, Disk, FileInfo, FileControl = FakeDisk.new()
@@ -13,22 +14,16 @@ fn signs() -> List<Text> {
   List.filled_by(count, at => "{Char.of(u32(0x2801 + at)) else panic("it's Braille")}")
 }
 
-data Screen { state: State, session: ui.Session }
-
 // A long word that isn't on the page makes the status wrap, which takes rows from the page.
-fn Screen.new(prose: Str, size: (Int, Int), word_size: Int) -> Screen {
-  state = State { app: App.new(Page.new(prose), "poems") }
-  var screen = Screen { state, session: ui.Session.new(size) }
-  _ = screen.in_sight_after("z".repeat(word_size))
+fn screen_of(prose: Str, size: (Int, Int), word_size: Int) -> Screen {
+  var screen = Screen.new(State { app: App.new(Page.new(prose), "poems") }, size)
+  _ = screen.render("z".repeat(word_size))
   screen
 }
 
-// The numbers of the signs that are on the screen.
-fn Screen.in_sight_after(edit self, typed: Str) -> List<Int> {
-  @session.send_keys(typed)
-  text = @session
-    .render((edit provider) => with ui.View = edit provider { view.show(edit @state) })
-    .text()
+// The numbers of the signs that are in sight.
+fn signs_in(frame: Frame) -> List<Int> {
+  text = frame.text()
   all = signs()
   List.filled_by(count, at => Int(at)).filter(at => text.contains(all[at]))
 }
@@ -36,8 +31,8 @@ fn Screen.in_sight_after(edit self, typed: Str) -> List<Int> {
 test "each press moves by eight lines or a screenful, so every line comes into sight" {
   // At 80 columns the poem is beside this page, and otherwise below it.
   size = (each(4, 30, 80), each(0..=26))
-  var screen = Screen.new(signs().join("\n") + "a", size, each(0, 200))
-  var shown = screen.in_sight_after("")
+  var screen = screen_of(signs().join("\n") + "a", size, each(0, 200))
+  var shown = signs_in(screen.render())
   if shown.is_empty() { return }
 
   step = min(shown.size, 8)
@@ -46,7 +41,7 @@ test "each press moves by eight lines or a screenful, so every line comes into s
     for _ in 0..count.ceil_div(step) {
       top = (shown[0] + direction * step).clamp(0, count - shown.size)
       expected = List.filled_by(shown.size, row => top + row)
-      shown = screen.in_sight_after(key)
+      shown = signs_in(screen.render(key))
       expect shown == expected
       seen.extend(shown)
     }
@@ -56,12 +51,12 @@ test "each press moves by eight lines or a screenful, so every line comes into s
 }
 
 test "every column comes into sight too" {
-  var screen = Screen.new(signs().join("") + "a", (each(0..=30), 24), 0)
-  if screen.in_sight_after("").is_empty() { return }
+  var screen = screen_of(signs().join("") + "a", (each(0..=30), 24), 0)
+  if signs_in(screen.render()).is_empty() { return }
 
   for key in [shift_right, shift_left] {
-    var seen = Set.of(screen.in_sight_after(""))
-    for _ in 0..count { seen.extend(screen.in_sight_after(key)) }
+    var seen = Set.of(signs_in(screen.render()))
+    for _ in 0..count { seen.extend(signs_in(screen.render(key))) }
     expect seen.size == count
   }
 }

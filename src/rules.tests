@@ -9,7 +9,7 @@ import ./page { Page }
 import ./page_view { Viewport }
 import ./picture
 import ./poem { Motion }
-import ./sights
+import ./sights { Screen }
 import ./view { State }
 import ./vocabulary
 
@@ -267,9 +267,9 @@ fn Game.check_whole_words(self) {
 
 // Looks at the screen in each of its three looks, after scrolling by hand if `scroll` isn't 0.
 fn Game.check_screen(self, size: (Int, Int), scroll: (Int, Int) = (0, 0)) {
-  var state = copy @state
+  var screen = Screen.new(@state, size)
   if scroll != (0, 0) {
-    state.viewport = Viewport { left: scroll.0, top: scroll.1, follows: :nothing }
+    screen.state.viewport = Viewport { left: scroll.0, top: scroll.1, follows: :nothing }
   }
 
   // At first, the marker stops at the last letter that's placed before the caret.
@@ -277,19 +277,19 @@ fn Game.check_screen(self, size: (Int, Int), scroll: (Int, Int) = (0, 0)) {
   passed = min(letters_of(@poem[..@work().poem.caret]).size, count)
   at_caret = letter_indexes(@page).filter(index => showing[index])[..passed].last() else 0
   for covered in [at_caret, @page.size, 0] {
-    frame = sights.render(edit state, size)
-    sights.check_screen(frame, state, @page, showing, covered)
-    state.app.act(:change_look)
+    frame = screen.render()
+    sights.check_screen(frame, screen.state, @page, showing, covered)
+    screen.state.app.act(:change_look)
   }
 
   // Changing the look has cleared any notice, which would hide the status.
-  @check_status(sights.render(edit state, size).text())
+  @check_status(screen.render().text())
 }
 
 fn Game.check_mark_on_screen(self) {
-  var state = copy @state
+  var screen = Screen.new(@state, (150, 50))
   count = placeable_count(@page, @poem)
-  marks = sights.marks_on(sights.render(edit state, (150, 50)))
+  marks = sights.marks_on(screen.render())
   expect marks == letters_of(@poem)[count..].first_items(1).map(seen => (count, seen.text))
 }
 

@@ -1,10 +1,24 @@
-// Reads the screen and the picture back, and checks that each character is where the model has it.
+// Draws the screen, and reads it and the picture back, to check that each character is where the
+// model has it.
 import extra/term_ui as ui
 import extra/tui { Frame }
 import ./erasure { Erasure }
 import ./model { Seen, layout, seen_in }
 import ./picture
 import ./view { State }
+
+// The view, with no terminal.
+pub data Screen { state: State, session: ui.Session }
+
+pub fn Screen.new(take state: State, size: (Int, Int)) -> Screen {
+  Screen { state, session: ui.Session.new(size) }
+}
+
+// Takes the keys, if there are any, and returns what then shows.
+pub fn Screen.render(edit self, typed: Str = "") -> Frame {
+  @session.send_keys(typed)
+  @session.render((edit provider) => with ui.View = edit provider { view.show(edit @state) })
+}
 
 // Some ink, by the row and the column that it starts at.
 type Ink = (Int, Int, Text)
@@ -45,11 +59,6 @@ pub fn check_picture(work: Erasure, page: [Seen], showing: [Bool]) {
   }
 
   expect drawn == expected
-}
-
-pub fn render(edit state: State, size: (Int, Int)) -> Frame {
-  var session = ui.Session.new(size)
-  session.render((edit provider) => with ui.View = edit provider { view.show(edit state) })
 }
 
 // The page's panel is in the top left corner of the screen, and has a margin of one column.

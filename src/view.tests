@@ -1,19 +1,18 @@
-// A Session runs the view with no terminal.
 import system { FakeDisk }
 import ./keyboard {
   back, backspace, ctrl_w, down, end, escape, forward, home, list, look, new_poem, page_down,
   page_up, paste, pin, right, save, shift_left, up, word_left,
 }
 import ./page { Page }
+import ./sights { Screen }
 
 with Fs, Disk, FileInfo, FileControl = FakeDisk.new()
 
 const prose = "The season of light,\nand the sea at last."
 
 fn frame_after(text: Str, typed: Str, size: (Int, Int) = (80, 24)) -> Frame {
-  var state = State { app: App.new(Page.new(text), "poems") }, session = ui.Session.new(size)
-  session.send_keys(typed)
-  session.render((edit provider) => with ui.View = edit provider { show(edit state) })
+  var screen = Screen.new(State { app: App.new(Page.new(text), "poems") }, size)
+  screen.render(typed)
 }
 
 fn screen_after(typed: Str) -> Text { frame_after(prose, typed).text() }
