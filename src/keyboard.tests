@@ -8,18 +8,23 @@ pub const new_poem = "\x0e"
 pub const list = "\x12"
 pub const quit = "\x11"
 pub const ctrl_c = "\x03"
+pub const ctrl_j = "\n"
 
 // A bare Esc needs a pause after it, or it's read with the next key, as Alt.
 pub const escape = "\x1b[27u"
 pub const bare_escape = "\x1b"
 
 pub const backspace = "\x7f"
+pub const alt_backspace = "\x1b\x7f"
+pub const ctrl_h = "\x08"
 pub const ctrl_w = "\x17"
+pub const delete = "\x1b[3~"
 
 pub const up = "\x1b[A"
 pub const down = "\x1b[B"
 pub const right = "\x1b[C"
 pub const word_left = "\x1b[1;5D"
+pub const word_right = "\x1b[1;5C"
 pub const home = "\x1b[H"
 pub const end = "\x1b[F"
 

@@ -2,7 +2,8 @@
 import tasks
 import server/scenarios { read_file, write_file }
 import ./keyboard {
-  backspace, bare_escape, ctrl_c, forward, home, list, new_poem, page_down, paste, pin, quit, save,
+  backspace, bare_escape, ctrl_c, end, forward, home, list, new_poem, page_down, paste, pin, quit,
+  save,
 }
 import ./toys {
   files, first_row, leave, listed_in, on_new_machine, page_of, pinned_in, poem_of, press, remove,
@@ -69,6 +70,19 @@ test "an edited poem opens on its draft's page, without pins" with scenarios {
     expect saved_names().size == 4
     press(start("calm.txt --open poems/poem-001.txt"), save)
     expect read_file("poems/poem-002.txt") == "sea sky\n"
+  })
+}
+
+test "an edit to the blanks inside a poem isn't ignored" with scenarios {
+  on_new_machine(() => {
+    leave(start("calm.txt"), "sea{pin}\r\rcalm")
+    edited = each("sea\ncalm\n", "sea\n\n\ncalm\n", "sea \n\ncalm\n")
+    write_file("poems/poem-001.txt", edited)
+    toy = start("--open poems/poem-001.txt")
+    expect status_of(toy) == "Opened poem-001.txt without pins: it was edited after it was saved."
+    expect pinned_in(toy) == ""
+    leave(toy, save)
+    expect read_file("poems/poem-002.txt") == edited
   })
 }
 
@@ -217,6 +231,21 @@ test "Enter saves my poem and opens the other, and Esc leaves things as they wer
     expect poem_of(toy) == "Type a poem." and first_row(toy, 1) == "the sea was calm"
     leave(toy)
     expect saved_names().size == 8
+  })
+}
+
+test "End and Home move through the list, and the status is only about the poem that opens"
+    with scenarios {
+  on_new_machine(() => {
+    toy = start("calm.txt")
+    press(toy, "the{new_poem}sea{new_poem}was{new_poem}zoo{list}{end}\r")
+    expect poem_of(toy) == "the" and status_of(toy) == "Opened poem-001.txt."
+    expect read_file("poems/poem-004.txt") == "zoo\n"
+
+    press(toy, "{list}{end}{home}\r")
+    expect status_of(toy) == "Opened poem-004.txt. This page has no “z”. It's in “zoo”, on line 1."
+    leave(toy)
+    expect saved_names().size == 16
   })
 }
 

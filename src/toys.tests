@@ -78,6 +78,8 @@ pub fn selected_in(toy: HostProcess) -> Text {
 
 pub fn files() -> Map<Text, List<u8>> { main_host().edit_disk(disk => copy disk.files) }
 
+pub fn has_folder(name: Str) -> Bool { main_host().edit_disk(disk => disk.folders.has(name)) }
+
 pub fn saved_names() -> List<Text> {
   files().keys().filter(name => name.starts_with("poems/")).sorted()
 }
