@@ -3,7 +3,7 @@ import io
 import ./draft
 import ./erasure { Erasure }
 import ./page { Page }
-import ./poem { Poem }
+import ./poem { Poem, file_holds }
 
 // `draft` is where the poem's draft would be, if a file of that name can have one.
 pub data Files { poem: Path, draft: Path? }
@@ -53,7 +53,7 @@ fn take_up(text: Str, take saved: Erasure?, starting_page: Frozen<Page>) -> (Era
     none => result.1 is :missing
       and identical(result.0.source, starting_page)
       and result.0.poem == Poem.read(text)
-    some(work) if work.poem.is_held_by(text) => result.1 is :agrees and identical(result.0, work)
+    some(work) if file_holds(text, work.poem) => result.1 is :agrees and identical(result.0, work)
     some(work) => result.1 is :edited
       and identical(result.0.source, work.source)
       and result.0.poem == Poem.read(text)

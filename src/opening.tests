@@ -110,6 +110,34 @@ test "any other edit costs the pins, but not the page" {
   expect opened.work.source.text == first_save().source.text
 }
 
+table Change | text: Str {
+  space      | " "
+  no_break   | "\u{a0}"
+  line       | "\n"
+  comma      | ","
+  letter     | "e"
+}
+
+test "a character that's put into a poem or taken out of it is always an edit" (
+  middle: [Change; 4],
+) {
+  text = "sea{middle.map(change => change.text).join("")}calm"
+  work = erasure_of("the sea was calm", text)
+  save_as_first(work)
+  var shelf = Shelf.new("poems")
+  shelf.set_origin("poems/poem-001.txt", work)
+
+  for (at, char) in unicode.char_indices(text) {
+    (before, after) = (text[..at], text[at..])
+    for edited in [before + after[char.utf8_size()..]]
+        + Change.all.map(change => before + change.text + after) {
+      Fs.write_file("poems/poem-001.txt", "{edited}\n")
+      expect open_on_calm().draft is :edited
+      expect shelf.still_in(work) is none and shelf.still_saved_as(work) is none
+    }
+  }
+}
+
 test "a text is read as a paste is" {
   Fs.write_file("poems/poem-001.txt", "\tthe\r\nि\x1bﬁ \r\n")
   opened = open_on_calm()

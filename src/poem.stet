@@ -40,15 +40,28 @@ pub fn Poem.read(text: Str) -> Poem {
   pasted.trimmed()
 }
 
-// Whether a file with this text holds the poem. Not every poem reads back as itself, since a sign
-// such as U+0600 takes in the blank after it, and a file ends without that. So it's enough that the
-// two read the same once neither ends with a blank.
-pub fn Poem.is_held_by(self, text: Str) -> Bool {
-  Poem.read(text).text() == @trimmed().text() or read_unpadded(text) == read_unpadded(@text())
+// When a file with this text holds the poem. Not every poem reads back as itself, since a sign such
+// as U+0600 takes in the blank after it, and a file ends without that. So it's enough that the two
+// read the same once neither ends with a blank. Any other difference is somebody's edit.
+//
+// Keep this apart from `is_held_by`, or a slip there would be in both.
+pub spec fn file_holds(text: Str, written: Poem) -> Bool {
+  Poem.read(text).text() == written.trimmed().text()
+    or Poem.read(unpadded(text)).text() == Poem.read(unpadded(written.text())).text()
 }
 
-fn read_unpadded(text: Str) -> Text {
-  Poem.read(unicode.split_suffix_where(text, char => "{char}".is_blank()).0).text()
+pub fn Poem.is_held_by(self, text: Str) -> Bool {
+  claim result == file_holds(text, self)
+
+  Poem.read(text).text() == @trimmed().text()
+    or Poem.read(unpadded(text)).text() == Poem.read(unpadded(@text())).text()
+}
+
+fn unpadded(text: Str) -> Str {
+  // `file_holds` rests on this: nothing is left out but blanks at the end.
+  claim text.starts_with(result) and text[result.size..].is_blank()
+
+  unicode.split_suffix_where(text, char => "{char}".is_blank()).0
 }
 
 // Without the blanks that end it, of any script, and with the caret at its end.

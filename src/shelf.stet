@@ -6,7 +6,7 @@ import ./blackout
 import ./draft
 import ./erasure { Erasure }
 import ./picture
-import ./poem { Poem }
+import ./poem { Poem, file_holds }
 
 // The file that a poem was opened from, which may be in any folder, and the poem as it was then.
 data Origin { file: Path, poem: Poem }
@@ -38,7 +38,7 @@ pub fn Shelf.still_in(self, work: Erasure) -> Path? {
   claim if result is not none {
     @origin is some(origin)
       and origin.poem.typed == work.poem.trimmed().typed
-      and any io.read_text(_, _) returned found { work.poem.is_held_by(found) }
+      and any io.read_text(_, _) returned found { file_holds(found, work.poem) }
   }
 
   file = try @unchanged_from(work)
@@ -49,7 +49,7 @@ pub fn Shelf.still_in(self, work: Erasure) -> Path? {
 // that name hold it.
 pub fn Shelf.still_saved_as(self, work: Erasure) -> Text? {
   claim if result is not none {
-    any io.read_text(_, _) returned found { work.poem.is_held_by(found) }
+    any io.read_text(_, _) returned found { file_holds(found, work.poem) }
   }
 
   name = name_of(try @unchanged_from(work))
