@@ -4,7 +4,8 @@ import ./choosing { Direction }
 import ./erasure { Erasure }
 import ./glyphs { Word }
 import ./listing { Entry }
-import ./opening { Files, Opened }
+import ./naming { Files, SaveFile }
+import ./opening { Opened }
 import ./page { Page }
 import ./poem { Edit, Motion }
 import ./shelf { Shelf }
@@ -121,7 +122,7 @@ fn App.open(edit self, name: Str) {
   // Unless the other one opens, she's back at hers as it was.
   claim identical(@work, old @work) or opening.open returned _
 
-  files = Files { poem: "{@shelf.folder}/{name}.txt", draft: "{@shelf.folder}/{name}.draft" }
+  files = Files.in_folder(@shelf.folder, name)
   was_hers = @shelf.latest == name
   if not @save_and_tell(:moving_on) { return }
 
@@ -182,7 +183,7 @@ pub fn App.save(edit self, occasion: Occasion) -> Text? {
   unchanged = if occasion is :asked { @shelf.still_saved_as(@work) } else { none }
   name = try (unchanged else @shelf.save(@work))
   caution = if @work.stuck_at() is none { "" } else { " Only part of the poem was found." }
-  "Saved {@shelf.folder.display()}/{name}.txt and its page.{caution}"
+  "Saved {@shelf.folder.display()}/{SaveFile.poem.file_name(name)} and its page.{caution}"
 }
 
 // Returns false if the save failed.

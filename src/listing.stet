@@ -1,27 +1,25 @@
 // The poems that are in a folder, for the writer to choose from.
 import io
 import ./glyphs
+import ./naming { SaveFile }
 
-// `name` is what the poem's files begin with. `first_line` is none if it couldn't be read.
-pub data Entry { name: Text, first_line: Text? }
-
-// As it's written in the name, such as 007.
-pub fn Entry.number(self) -> Str { @name.trim_prefix("poem-") }
+// `name` is what the poem's files begin with, and `number` is as it's written there. `first_line`
+// is none if the poem couldn't be read.
+pub data Entry { name: Text, number: Text, first_line: Text? }
 
 // The highest number comes first. A folder that has gone has no poems.
 pub fn poems_in(folder: Path) -> List<Entry> {
   files = io.list_names(folder) catch io.Error { reason: :missing, .. } { return [] }
   var entries = List<Entry>()
   for file in files {
-    name = file.strip_suffix(".txt") else continue
-    number = name.strip_prefix("poem-") else continue
-    if number.is_empty() or not number.bytes.all(byte => byte.is_digit()) { continue }
-    entries.push(Entry { name, first_line: first_line_of("{folder}/{file}") })
+    name = SaveFile.poem.name_in(file) else continue
+    number = naming.digits_of(name) else continue
+    entries.push(Entry { name, number, first_line: first_line_of("{folder}/{file}") })
   }
 
   // The digits are compared as text, since there may be more of them than an Int holds.
-  longest = entries.map(entry => entry.number().size).max() else 0
-  entries.sorted_by(entry => entry.number().pad_start(longest, '0')).reversed()
+  longest = entries.map(entry => entry.number.size).max() else 0
+  entries.sorted_by(entry => entry.number.pad_start(longest, '0')).reversed()
 }
 
 // The first line that isn't blank, without its indent.

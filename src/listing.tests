@@ -2,7 +2,7 @@ import system { FakeDisk }
 
 with Fs, Disk, FileInfo, FileControl = FakeDisk.new()
 
-fn numbers() -> List<Text> { poems_in("poems").map(entry => "{entry.number()}") }
+fn numbers() -> List<Text> { poems_in("poems").map(entry => entry.number) }
 
 test "poems are listed by number, highest first" {
   expect numbers() == []

@@ -12,7 +12,7 @@ import extra/term_ui as ui
 import ./app { App }
 import ./blackout
 import ./erasure { Erasure }
-import ./opening
+import ./naming { Files }
 import ./page { Page }
 import ./shelf
 import ./spool { Output, Spool, Spooled }
@@ -59,14 +59,6 @@ const time_to_stop = 10m
 fn load(file: cli.File?) -> Page {
   named = file else return Page.new(sample)
   Page.new(io.read_text(named.path()))
-}
-
-fn files_of(poem: cli.File) -> opening.Files {
-  if poem.text().ends_with(".txt") and poem.setting().with_extension("draft") is some(beside) {
-    return opening.Files { poem: poem.path(), draft: "{beside}" }
-  }
-
-  opening.Files { poem: poem.path(), draft: none }
 }
 
 // Returns the signal that arrived meanwhile, if any. It has to wait, or the trial file would stay.
@@ -139,7 +131,9 @@ fn main() -> u8 {
   folder: Path = if options.out is some(named) { named.path() } else { "poems" }
   var state = State { app: App.new(source, folder) }, last_save = LastSave.no_poem
   if options.open is some(poem) {
-    state.app.start_with(files_of(poem)) catch e { return io.report(1, "erasure: can't open {e}") }
+    state.app.start_with(Files.named_by(poem)) catch e {
+      return io.report(1, "erasure: can't open {e}")
+    }
   }
 
   received = try_folder(folder, state.app.work) catch e {

@@ -2,11 +2,9 @@
 import io
 import ./draft
 import ./erasure { Erasure }
+import ./naming { Files }
 import ./page { Page }
 import ./poem { Poem, file_holds }
-
-// `draft` is where the poem's draft would be, if a file of that name can have one.
-pub data Files { poem: Path, draft: Path? }
 
 // What became of the draft. `remark` follows the poem's name in the status.
 pub table Match | remark: Str {

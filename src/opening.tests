@@ -9,7 +9,7 @@ import ./shelf { Shelf }
 with Fs, Disk, FileInfo, FileControl = FakeDisk.new()
 
 fn open_on_calm() -> Opened {
-  files = Files { poem: "poems/poem-001.txt", draft: "poems/poem-001.draft" }
+  files = Files.in_folder("poems", "poem-001")
   open(files, Frozen.of(Page.new("the sea was calm")))
 }
 

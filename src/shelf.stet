@@ -5,6 +5,7 @@ import uuid
 import ./blackout
 import ./draft
 import ./erasure { Erasure }
+import ./naming { SaveFile }
 import ./picture
 import ./poem { Poem, file_holds }
 
@@ -53,8 +54,8 @@ pub fn Shelf.still_saved_as(self, work: Erasure) -> Text? {
   }
 
   name = name_of(try @unchanged_from(work))
-  its_draft: Path = "{@folder}/{name}.draft"
-  is_whole = reads_as("{@folder}/{name}.txt", work.poem)
+  its_draft: Path = "{@folder}/{SaveFile.draft.file_name(name)}"
+  is_whole = reads_as("{@folder}/{SaveFile.poem.file_name(name)}", work.poem)
     and (holds(its_draft, draft.encode(work))
       or holds(its_draft, draft.encode_without_places(work)))
     and @has_all(name, pages(work))
@@ -83,13 +84,15 @@ pub fn Shelf.save(edit self, work: Erasure) -> Text? {
   if work.poem.text().is_blank() { return none }
   poem = "{work.poem.text().trim_end()}\n"
   others = companions(work)
-  if @latest is some(last) and holds("{@folder}/{last}.txt", poem) and @has_all(last, others) {
+  if @latest is some(last)
+      and holds("{@folder}/{SaveFile.poem.file_name(last)}", poem)
+      and @has_all(last, others) {
     return last
   }
 
   name = save_poem(@folder, poem)
   for other in others {
-    io.save_new("{@folder}/{name}.{other.ending}", other.contents)
+    io.save_new("{@folder}/{other.kind.file_name(name)}", other.contents)
   }
 
   @latest = name
@@ -99,27 +102,28 @@ pub fn Shelf.save(edit self, work: Erasure) -> Text? {
 
 fn name_of(file: Path) -> Text {
   name = file.name() else panic("a file that was read has a name")
-  "{name}".trim_suffix(".txt")
+  whole = "{name}"
+  SaveFile.poem.name_in(whole) else whole
 }
 
 // A file that's saved beside the poem's.
-data Companion { ending: Text, contents: Text }
+data Companion { kind: SaveFile, contents: Text }
 
 // The draft comes first, since if a save fails partway the other two can be made from it.
 fn companions(work: Erasure) -> List<Companion> {
-  [Companion { ending: "draft", contents: draft.encode(work) }] + pages(work)
+  [Companion { kind: :draft, contents: draft.encode(work) }] + pages(work)
 }
 
 fn pages(work: Erasure) -> List<Companion> {
   [
-    Companion { ending: "page.txt", contents: "{blackout.text(work)}\n" },
-    Companion { ending: "page.svg", contents: picture.svg(work) },
+    Companion { kind: :page, contents: "{blackout.text(work)}\n" },
+    Companion { kind: :picture, contents: picture.svg(work) },
   ]
 }
 
 fn Shelf.has_all(self, name: Str, others: [Companion]) -> Bool {
   for other in others {
-    if not holds("{@folder}/{name}.{other.ending}", other.contents) { return false }
+    if not holds("{@folder}/{other.kind.file_name(name)}", other.contents) { return false }
   }
 
   true
@@ -152,25 +156,24 @@ fn holds(file: Path, contents: Str) -> Bool {
 // A longer number doesn't count as the highest in the folder.
 const max_counted_number = 999_999_999
 
-// The number of any of a save's four files.
-fn number_of(file: Str) -> Int? {
-  (name, ending) = file.cut('.')
-  if ending is not some("txt" | "draft" | "page.txt" | "page.svg") { return none }
-  number = try (try name.strip_prefix("poem-")).parse_digits(10)
-  if number <= max_counted_number { number } else { none }
-}
-
 // Takes the first free number above the highest. Whoever creates the poem's file owns its number.
 fn save_poem(folder: Path, poem: Str) -> Text {
   io.make_folders(folder)
   files = io.list_names(folder)
   taken = Set.of(files.map(file => "{file.cut('.').0}"))
-  var number = files.filter_map(file => number_of(file)).max() else 0
+  numbers = files.filter_map(file => naming.number_of(file))
+  var number = numbers.filter(one => one <= max_counted_number).max() else 0
   loop {
     number += 1
-    name = "poem-{number.zero_pad(3)}"
+    name = naming.name_for(number)
     if taken.has(name) { continue }
-    io.save_new("{folder}/{name}.txt", poem) catch io.Error { reason: :exists, .. } { continue }
+    io.save_new(
+      "{folder}/{SaveFile.poem.file_name(name)}",
+      poem,
+    ) catch io.Error { reason: :exists, .. } {
+      continue
+    }
+
     return name
   }
 }

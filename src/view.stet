@@ -64,7 +64,7 @@ fn saved_poems(edit state: State, entries: [Entry]) {
     state.selected = ui.list("poems", entries.size, state.selected, index => {
       entry = entries[index]
       line = entry.first_line else "(can't be read)"
-      ui.label("{entry.number().pad_start(entries[0].number().size)}  {line}")
+      ui.label("{entry.number.pad_start(entries[0].number.size)}  {line}")
     })
   })
 
