@@ -18,9 +18,11 @@ Draft is Json { is_saved = true }
 
 pub fn encode(work: Erasure) -> Text { with_checksum(json.encode(draft_of(work))) }
 
-// What a save would have written before broken words were joined.
-pub fn encode_without_places(work: Erasure) -> Text {
-  with_checksum(json.encode(Draft { ..draft_of(work), places: none }))
+// Whether `text` is the draft that's written for `work`, or the one that was before broken words
+// were joined, which had no places.
+pub fn is_draft_of(text: Str, work: Erasure) -> Bool {
+  text == encode(work)
+    or text == with_checksum(json.encode(Draft { ..draft_of(work), places: none }))
 }
 
 // Returns none if the text has been cut short or altered. Anyone can work out a checksum, so

@@ -34,7 +34,11 @@ fn Shelf.unchanged_from(self, work: Erasure) -> Path? {
   if origin.poem.typed == work.poem.trimmed().typed { origin.file } else { none }
 }
 
-// Returns the file that the poem was opened from, if the poem is unchanged and that still holds it.
+// The next three each answer "is this saved already?", and they're meant to differ. All three read
+// the files again, since anyone may have moved or changed them.
+
+// For moving on from an opened poem that's unchanged. Returns its file, if that still holds it.
+// Reading a poem mustn't make a copy, so that one file is enough, whatever folder it's in.
 pub fn Shelf.still_in(self, work: Erasure) -> Path? {
   claim if result is not none {
     @origin is some(origin)
@@ -43,36 +47,64 @@ pub fn Shelf.still_in(self, work: Erasure) -> Path? {
   }
 
   file = try @unchanged_from(work)
-  if reads_as(file, work.poem) { file } else { none }
+  if opens_as(file, work.poem) { file } else { none }
 }
 
-// Returns the name that the poem was opened by, if it's unchanged and this folder's four files of
-// that name hold it.
+// For Ctrl-S on an opened poem that's unchanged. Returns its name, if this folder has a whole save
+// of it by that name, since that's what she asked for. The save may have come from another machine
+// or an older toy, so its poem and its draft needn't be the bytes that this one would write.
 pub fn Shelf.still_saved_as(self, work: Erasure) -> Text? {
   claim if result is not none {
     any io.read_text(_, _) returned found { file_holds(found, work.poem) }
   }
 
   name = name_of(try @unchanged_from(work))
-  its_draft: Path = "{@folder}/{SaveFile.draft.file_name(name)}"
-  is_whole = reads_as("{@folder}/{SaveFile.poem.file_name(name)}", work.poem)
-    and (holds(its_draft, draft.encode(work))
-      or holds(its_draft, draft.encode_without_places(work)))
-    and @has_all(name, pages(work))
+  is_whole = opens_as("{@folder}/{SaveFile.poem.file_name(name)}", work.poem)
+    and @text_in(name, :draft) is some(found)
+    and draft.is_draft_of(found, work)
+    and @has_exactly(name, pages(work))
   if is_whole { name } else { none }
 }
 
+// For any save. Returns the last save's name, if its four files have just these contents. This toy
+// wrote them itself, so any difference at all is somebody's change.
+fn Shelf.still_latest(self, poem: Str, others: [Companion]) -> Text? {
+  name = try @latest
+  if @text_in(name, :poem) == poem and @has_exactly(name, others) { name } else { none }
+}
+
 // Whether opening the file would give this poem's text.
-fn reads_as(file: Path, written: Poem) -> Bool {
-  // A named pipe holds nothing, and reading it again would wait for ever.
+fn opens_as(file: Path, written: Poem) -> Bool {
+  // A poem may have been opened from a named pipe, and reading that again would wait for ever.
   details = io.stat(file) catch io.Error(_) { return false }
-  if details?.kind is not some(:file) { return false }
-  found = io.read_text(file) catch io.Error(_) { return false }
-  written.is_held_by(found)
+  details?.kind is some(:file) and text_of(file) is some(found) and written.is_held_by(found)
+}
+
+fn Shelf.has_exactly(self, name: Str, others: [Companion]) -> Bool {
+  for other in others {
+    if @text_in(name, other.kind) != other.contents { return false }
+  }
+
+  true
+}
+
+fn Shelf.text_in(self, name: Str, kind: SaveFile) -> Text? {
+  text_of("{@folder}/{kind.file_name(name)}")
+}
+
+// A file that can't be read, for whatever reason, is no use to the writer.
+fn text_of(file: Path) -> Text? {
+  io.read_text(file) catch io.Error(_) { none }
+}
+
+fn name_of(file: Path) -> Text {
+  name = file.name() else panic("a file that was read has a name")
+  whole = "{name}"
+  SaveFile.poem.name_in(whole) else whole
 }
 
 // Returns the name that the files begin with, or none if there's no poem. Nothing is written if
-// the last save's files already hold all of this. Anyone may have moved or changed those since.
+// the last save's files already hold all of this.
 pub fn Shelf.save(edit self, work: Erasure) -> Text? {
   // A save succeeds only if this very call wrote the poem to a file, or read it back from one.
   claim if succeeds and not work.poem.text().is_blank() {
@@ -84,11 +116,7 @@ pub fn Shelf.save(edit self, work: Erasure) -> Text? {
   if work.poem.text().is_blank() { return none }
   poem = "{work.poem.text().trim_end()}\n"
   others = companions(work)
-  if @latest is some(last)
-      and holds("{@folder}/{SaveFile.poem.file_name(last)}", poem)
-      and @has_all(last, others) {
-    return last
-  }
+  if @still_latest(poem, others) is some(last) { return last }
 
   name = save_poem(@folder, poem)
   for other in others {
@@ -98,12 +126,6 @@ pub fn Shelf.save(edit self, work: Erasure) -> Text? {
   @latest = name
   if @unchanged_from(work) is none { @origin = none }
   name
-}
-
-fn name_of(file: Path) -> Text {
-  name = file.name() else panic("a file that was read has a name")
-  whole = "{name}"
-  SaveFile.poem.name_in(whole) else whole
 }
 
 // A file that's saved beside the poem's.
@@ -121,14 +143,6 @@ fn pages(work: Erasure) -> List<Companion> {
   ]
 }
 
-fn Shelf.has_all(self, name: Str, others: [Companion]) -> Bool {
-  for other in others {
-    if not holds("{@folder}/{other.kind.file_name(name)}", other.contents) { return false }
-  }
-
-  true
-}
-
 // Fails unless `work` could be saved in the folder now. It makes the calls that a save does, on a
 // trial file that's as large as the draft and the page's two files.
 pub fn try_out(folder: Path, work: Erasure) {
@@ -140,17 +154,11 @@ pub fn try_out(folder: Path, work: Erasure) {
   contents = "{name}\n{companions(work).map(other => other.contents).join("")}"
   io.save_new(trial, contents) catch e {
     // If only its last sync failed, the file is there.
-    if holds(trial, contents) { io.remove(trial) }
+    if text_of(trial) == contents { io.remove(trial) }
     fail e
   }
 
   io.remove(trial)
-}
-
-// A file that can't be read, for whatever reason, is no use to the writer.
-fn holds(file: Path, contents: Str) -> Bool {
-  found = io.read_text(file) catch io.Error(_) { return false }
-  found == contents
 }
 
 // A longer number doesn't count as the highest in the folder.

@@ -144,6 +144,17 @@ test "whatever became of the last save, the next one leaves all four files whole
   expect endings.map(ending => io.read("poems/{name}.{ending}")) == originals
 }
 
+test "other line endings are a change to my last save, but not to a poem that I opened" {
+  var shelf = Shelf.new("poems")
+  work = erasure_of(prose, "two")
+  expect shelf.save(work) == "poem-001"
+  Fs.write_file("poems/poem-001.txt", "two\r\n")
+  expect shelf.save(work) == "poem-002"
+
+  shelf.set_origin("poems/poem-001.txt", work)
+  expect shelf.still_in(work) is not none and shelf.still_saved_as(work) == "poem-001"
+}
+
 test "a trial needs room for the draft too" {
   work = erasure_of("sea ".repeat(1000), "")
   Fs.free_bytes = blackout.text(work).size + picture.svg(work).size + 1000
