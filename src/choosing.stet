@@ -165,35 +165,71 @@ fn best_lead_in(source: Page, paths: [Path], start: Size) -> (Size, Cost) {
 
 pub type Direction = earlier | later
 
-// The nearest good place in that direction, within `room`, for a word that's now at its pins.
-// That's a whole word if there is one, and otherwise a spelling that's at most twice as scattered
-// as the best.
-pub fn alternative(source: Page, held: [Wanted], room: Span, direction: Direction) -> List<Size>? {
-  proved require held.size > 0 and room.end <= source.letters.size
+// A letter of a word that's to be moved, by its index in the word, and where it is now. A spelling
+// is further in a direction if it takes any of the word's anchors that way.
+pub data Anchor { letter: Size, place: Size }
 
-  claim if result is some(places) { is_within(source.letters, held, room, places) }
+// `places` are the word's, if all of it is placed. Otherwise it moves from its pins.
+pub fn anchors_of(
+  source: Page,
+  word: [Wanted],
+  places: List<Size>?,
+  direction: Direction,
+) -> List<Anchor> {
+  proved require word.size > 0 and if places is some(known) { known.size == word.size }
+
+  claim every anchor in result { anchor.letter < word.size }
   claim never panics
 
-  (word, from) = (held.map(one => Wanted { ..one, pin: none }), room.start)
+  // Just starting sooner doesn't move a word back, so that goes by its end, if it has one.
+  last = word.size - 1
+  if direction is :earlier {
+    spelled = places else placing.earliest(source.letters, word)
+    if spelled.get(last) is some(place) { return [Anchor { letter: last, place }] }
+  } else if places is some(known) {
+    return [Anchor { letter: 0, place: known[0] }]
+  }
+
+  var pinned = List<Anchor>()
+  for letter, one in word { pinned.push(Anchor { letter, place: one.pin else continue }) }
+  pinned
+}
+
+fn Anchor.is_moved_by(self, spelling: [Size], direction: Direction) -> Bool {
+  match direction {
+    :earlier => spelling[@letter] < @place
+    :later => spelling[@letter] > @place
+  }
+}
+
+// The nearest good place for the word in that direction from its anchors, within `room`. That's a
+// whole word if there is one, and otherwise a spelling that's at most twice as scattered as the
+// best.
+pub fn alternative(
+  source: Page,
+  word: [Wanted],
+  room: Span,
+  anchors: [Anchor],
+  direction: Direction,
+) -> List<Size>? {
+  proved require word.size > 0 and room.end <= source.letters.size
+  proved require every anchor in anchors { anchor.letter < word.size }
+
+  claim if result is some(places) { is_within(source.letters, word, room, places) }
+  claim never panics
+
+  from = room.start
   soonest = placing.earliest(source.letters[..room.end], word)
   if soonest.size < word.size { return none }
   last = placing.latest(source.letters[..room.end], word, soonest)
   proof rises_by_steps(last)
-  present_end = placing.earliest(source.letters, held).get(held.size - 1)
 
   var options = List<List<Size>>(), spelling = List<Size>()
   while next_spelling(source.letters, word, from, last, edit spelling) {
     invariant spelling.is_empty() or is_between(source.letters, word, from, last, spelling)
     invariant every option in options { is_between(source.letters, word, from, last, option) }
 
-    // If the word can be spelled at its pins, just starting sooner doesn't move it back.
-    is_that_way = if direction is :earlier and present_end is some(end) {
-      spelling[spelling.size - 1] < end
-    } else {
-      moves_a_pin(held, spelling, direction)
-    }
-
-    if is_that_way { options.push(spelling) }
+    if anchors.any(anchor => anchor.is_moved_by(spelling, direction)) { options.push(spelling) }
   }
 
   if direction is :earlier { options.reverse() }
@@ -205,16 +241,6 @@ pub fn alternative(source: Page, held: [Wanted], room: Span, direction: Directio
     else scatters.find_where(one => one <= 2 * least)
     else panic("the least scattered spelling is good enough")
   in_longest_runs(source, word, options[nearest])
-}
-
-// Whether the spelling has any of the word's pinned letters further in that direction.
-fn moves_a_pin(held: [Wanted], spelling: [Size], direction: Direction) -> Bool {
-  for index, place in spelling {
-    pin = held[index].pin else continue
-    if (if direction is :earlier { place < pin } else { place > pin }) { return true }
-  }
-
-  false
 }
 
 // `places` has the word's letters, in reading order and within `room`, whatever its pins.

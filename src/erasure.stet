@@ -299,19 +299,15 @@ pub fn Erasure.move_word(edit self, direction: Direction) {
   }
 
   word = @poem.word_at_caret() else fail Refusal.no_word
+  present = @places_of(word)
+  if present is none and not @poem.has_pin(word) { fail Refusal.not_placed }
+
   all = wanted(@source.value, @poem.typed)
-
-  // The word moves from its places if it has them all, and otherwise from its pins.
-  var held = copy all[word.letters.start..word.letters.end]
-  if @places_of(word) is some(current) {
-    for index, place in current { held[index].pin = place }
-  } else if not @poem.has_pin(word) {
-    fail Refusal.not_placed
-  }
-
+  letters = all[word.letters.start..word.letters.end]
+  anchors = choosing.anchors_of(@source.value, letters, present, direction)
   room = placing.room_to_move(@source.letters, all, @places, word.letters)
-  places =
-    choosing.alternative(@source.value, held, room, direction) else fail Refusal.no_other_place
+  places = choosing.alternative(@source.value, placing.unpinned(letters), room, anchors, direction)
+    else fail Refusal.no_other_place
   proof fits_between_pins(@source.value, @poem, all, word, room, places)
   var moved = copy @poem
   moved.pin(word, places)

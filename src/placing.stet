@@ -12,6 +12,8 @@ pub data Wanted {
   precedes_hyphen: Bool = false,
 }
 
+pub fn unpinned(word: [Wanted]) -> List<Wanted> { word.map(one => Wanted { ..one, pin: none }) }
+
 // The letter at `index` may go at `place`: the page has it there, its own pin agrees, and it comes
 // before every later pin.
 pub spec fn may_go(page: [Int], poem: [Wanted], index: Int, place: Int) -> Bool {
