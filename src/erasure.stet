@@ -308,13 +308,9 @@ pub fn Erasure.move_word(edit self, direction: Direction) {
   room = placing.room_to_move(@source.letters, all, @places, word.letters)
   places = choosing.alternative(@source.value, placing.unpinned(letters), room, anchors, direction)
     else fail Refusal.no_other_place
-  proof fits_between_pins(@source.value, @poem, all, word, room, places)
+
   var moved = copy @poem
   moved.pin(word, places)
-  proof pinning_fits(@source.value, @poem.typed, moved.typed, word, places)
-  after = Erasure.new(@source, moved)
-  spec early = placing.earliest(@source.letters, all)
-  spec late = placing.latest(@source.letters, all, @places)
-  proof loses_no_letter(self, after, all, early, late, word, room, places)
-  self = after
+  proof move_is_safe(self, moved, all, word, room, places)
+  self = Erasure.new(@source, moved)
 }

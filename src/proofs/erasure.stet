@@ -16,6 +16,42 @@ pub proof fn places_fit(work: Erasure) {
   rises_by_steps(work.places)
 }
 
+// If a word is pinned in its room, the pins still fit, and as many letters can be placed.
+proof fn move_is_safe(
+  before: Erasure,
+  moved: Poem,
+  all: [Wanted],
+  word: Word,
+  room: Span,
+  places: [Size],
+) {
+  require before.poem.has_word(word) and is_pinning(before.poem.typed, moved.typed, word, places)
+  require all == wanted(before.source.value, before.poem.typed) and word.letters.end <= all.size
+  require room == placing.room_to_move(before.source.letters, all, before.places, word.letters)
+  require choosing.is_within(
+    before.source.letters,
+    all[word.letters.start..word.letters.end],
+    room,
+    places,
+  )
+
+  claim pins_fit(before.source.value, moved.typed)
+  claim can_place(before.source.value, moved.typed, before.places.size)
+
+  fits_between_pins(before.source.value, before.poem, all, word, room, places)
+  pinning_fits(before.source.value, before.poem.typed, moved.typed, word, places)
+  early = placing.earliest(before.source.letters, all)
+  late = placing.latest(before.source.letters, all, before.places)
+  loses_no_letter(before, moved, all, early, late, word, room, places)
+}
+
+// The search would place at least `count` of these letters.
+spec fn can_place(source: Page, typed: [Typed], count: Int) -> Bool {
+  every found: List<Size> {
+    if is_longest_placement(source.letters, wanted(source, typed), found) { found.size >= count }
+  }
+}
+
 // The word could be pinned at `places`: its letters are there, and no other pin is in the way.
 spec fn has_room(source: Page, typed: [Typed], word: Word, places: [Size]) -> Bool {
   places.size == word.letters.size() > 0 and placing.rises(places) and every index, one in typed {
@@ -66,7 +102,7 @@ proof fn pinning_fits(source: Page, before: [Typed], after: [Typed], word: Word,
 // The earlier letters can take their earliest places, and the later ones their latest.
 proof fn loses_no_letter(
   before: Erasure,
-  after: Erasure,
+  moved: Poem,
   all: [Wanted],
   early: [Size],
   late: [Size],
@@ -74,9 +110,7 @@ proof fn loses_no_letter(
   room: Span,
   places: [Size],
 ) {
-  require identical(after.source, before.source)
-  require before.poem.has_word(word)
-    and is_pinning(before.poem.typed, after.poem.typed, word, places)
+  require before.poem.has_word(word) and is_pinning(before.poem.typed, moved.typed, word, places)
   require asks_for(before.source.value, letters_in(before.poem.typed), all)
   require is_placement(before.source.letters, all, early)
     and is_placement(before.source.letters, all, late)
@@ -90,11 +124,11 @@ proof fn loses_no_letter(
     places,
   )
 
-  claim after.places.size >= before.places.size
+  claim can_place(before.source.value, moved.typed, before.places.size)
 
   letters_line_up(before.poem.typed)
-  letters_are_pinned(before.poem.typed, after.poem.typed, word.letters, places)
-  (page, asked) = (after.source.letters, wanted(after.source.value, after.poem.typed))
+  letters_are_pinned(before.poem.typed, moved.typed, word.letters, places)
+  (page, asked) = (before.source.letters, wanted(before.source.value, moved.typed))
   (first, end) = (word.letters.start, word.letters.end)
   if early.size <= first {
     prove is_placement(page, asked, early)
