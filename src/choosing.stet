@@ -215,7 +215,7 @@ pub fn alternative(
   proved require word.size > 0 and room.end <= source.letters.size
   proved require every anchor in anchors { anchor.letter < word.size }
 
-  claim if result is some(places) { is_within(source.letters, word, room, places) }
+  claim if result is some(places) { fits_room(source.letters, word, room, places) }
   claim never panics
 
   from = room.start
@@ -226,14 +226,14 @@ pub fn alternative(
 
   var options = List<List<Size>>(), spelling = List<Size>()
   while next_spelling(source.letters, word, from, last, edit spelling) {
-    invariant spelling.is_empty() or is_between(source.letters, word, from, last, spelling)
-    invariant every option in options { is_between(source.letters, word, from, last, option) }
+    invariant spelling.is_empty() or spells_up_to(source.letters, word, from, last, spelling)
+    invariant every option in options { spells_up_to(source.letters, word, from, last, option) }
 
     if anchors.any(anchor => anchor.is_moved_by(spelling, direction)) { options.push(spelling) }
   }
 
   if direction is :earlier { options.reverse() }
-  prove every option in options { is_between(source.letters, word, from, last, option) }
+  prove every option in options { spells_up_to(source.letters, word, from, last, option) }
   scatters = options.map(places => scatter(source, word, places))
   prove every one in scatters { 0 <= one < 1 << 61 }
   least = try scatters.min()
@@ -244,14 +244,14 @@ pub fn alternative(
 }
 
 // `places` has the word's letters, in reading order and within `room`, whatever its pins.
-pub spec fn is_within(page: [Int], word: [Wanted], room: Span, places: [Size]) -> Bool {
+pub spec fn fits_room(page: [Int], word: [Wanted], room: Span, places: [Size]) -> Bool {
   places.size == word.size and rises(places) and every index, place in places {
     room.start <= place < room.end and page.get(place) == word[index].letter
   }
 }
 
 // `places` spells the word, starts at `from` or after, and ends no later than `last` does.
-spec fn is_between(page: [Int], word: [Wanted], from: Int, last: [Size], places: [Size]) -> Bool {
+spec fn spells_up_to(page: [Int], word: [Wanted], from: Int, last: [Size], places: [Size]) -> Bool {
   last.size == word.size > 0
     and spells(page, word, places)
     and from <= places[0]
@@ -268,10 +268,10 @@ fn next_spelling(
   edit places: List<Size>,
 ) -> Bool {
   proved require word.size > 0 and spells(page, word, last)
-  proved require places.is_empty() or is_between(page, word, from, last, places)
+  proved require places.is_empty() or spells_up_to(page, word, from, last, places)
 
   claim if result {
-    is_between(page, word, from, last, places) and places[0] <= last[0]
+    spells_up_to(page, word, from, last, places) and places[0] <= last[0]
   } else {
     places == old places
   }

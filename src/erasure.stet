@@ -175,9 +175,9 @@ pub fn Erasure.shifted_since(self, earlier: Erasure) -> List<Word> {
   })
 }
 
-// The places that could be used instead of these letters of the poem, if the earlier ones stay
-// where they are and the later ones shift. None if an earlier one can't be placed.
-pub fn Erasure.room_for(self, letters: Span) -> Span? {
+// The room for offering words in place of these letters of the poem: the earlier ones stay where
+// they are, and only the later ones shift. None if an earlier one can't be placed.
+pub fn Erasure.room_if_later_shift(self, letters: Span) -> Span? {
   if letters.start > @places.size { return none }
   all = wanted(@source.value, @poem.typed)
   next_pin = all[letters.end..].filter_map(one => one.pin).min()
@@ -305,7 +305,7 @@ pub fn Erasure.move_word(edit self, direction: Direction) {
   all = wanted(@source.value, @poem.typed)
   letters = all[word.letters.start..word.letters.end]
   anchors = choosing.anchors_of(@source.value, letters, present, direction)
-  room = placing.room_to_move(@source.letters, all, @places, word.letters)
+  room = placing.room_if_all_shift(@source.letters, all, @places, word.letters)
   places = choosing.alternative(@source.value, placing.unpinned(letters), room, anchors, direction)
     else fail Refusal.no_other_place
 

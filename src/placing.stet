@@ -161,9 +161,9 @@ pub fn latest(page: [Int], poem: [Wanted], known: [Size]) -> List<Size> {
   places
 }
 
-// The places that these letters could be moved to, however the others then have to shift. `known`
-// is a longest placement, and needn't get as far as them.
-pub fn room_to_move(page: [Int], poem: [Wanted], known: [Size], letters: Span) -> Span {
+// The room for moving these letters: both the earlier ones and the later ones may shift. `known` is
+// a longest placement, and needn't get as far as them.
+pub fn room_if_all_shift(page: [Int], poem: [Wanted], known: [Size], letters: Span) -> Span {
   proved require is_longest_placement(page, poem, known)
   proved require letters.start < letters.end <= poem.size
 

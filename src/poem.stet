@@ -229,20 +229,13 @@ pub fn Poem.pin(edit self, word: Word, places: [Size]) {
   }
 }
 
-// `freed` is `held` with some of its pins taken out.
-pub spec fn is_freer(freed: [Typed], held: [Typed]) -> Bool {
-  freed.size == held.size and every index, one in freed {
-    one.glyph == held[index].glyph and (one.pin is none or one.pin == held[index].pin)
-  }
-}
-
 pub fn Poem.unpin(edit self, word: Word) {
   proved require @has_word(word)
 
   claim never panics
-  claim is_freer(@typed, old @typed)
-  claim every index, one in @typed {
-    one.pin == if word.glyphs.has(index) { none } else { (old @typed)[index].pin }
+  claim @typed.size == (old @typed).size and every index, one in old @typed {
+    @typed[index].glyph == one.glyph
+      and @typed[index].pin == if word.glyphs.has(index) { none } else { one.pin }
   }
 
   for edit typed in @typed[word.glyphs.start..word.glyphs.end] { typed.pin = none }

@@ -22,7 +22,7 @@ pub fn completions(work: Erasure, max_count: Size) -> List<Completion> {
   typing = work.poem.word_at_caret() else return []
   if typing.glyphs.end > work.poem.caret or work.poem.has_pin(typing) { return [] }
 
-  room = work.room_for(typing.letters) else return []
+  room = work.room_if_later_shift(typing.letters) else return []
 
   // This runs on to the caret, since an apostrophe isn't part of a word until a letter follows it.
   stem = work.poem.typed[typing.glyphs.start..work.poem.caret].map(typed => typed.glyph)
@@ -33,7 +33,7 @@ pub fn completions(work: Erasure, max_count: Size) -> List<Completion> {
 
 fn room_at_caret(work: Erasure) -> Span? {
   letter = work.poem.letters_before_caret()
-  work.room_for(Span { start: letter, end: letter })
+  work.room_if_later_shift(Span { start: letter, end: letter })
 }
 
 fn words_in(source: Page, room: Span) -> [Word] {

@@ -27,8 +27,8 @@ proof fn move_is_safe(
 ) {
   require before.poem.has_word(word) and is_pinning(before.poem.typed, moved.typed, word, places)
   require all == wanted(before.source.value, before.poem.typed) and word.letters.end <= all.size
-  require room == placing.room_to_move(before.source.letters, all, before.places, word.letters)
-  require choosing.is_within(
+  require room == placing.room_if_all_shift(before.source.letters, all, before.places, word.letters)
+  require choosing.fits_room(
     before.source.letters,
     all[word.letters.start..word.letters.end],
     room,
@@ -79,7 +79,7 @@ proof fn fits_between_pins(
 ) {
   require written.has_word(word) and asks_for(source, letters_in(written.typed), all)
   require word.letters.end <= all.size and placing.is_between_pins(all, word.letters, room)
-  require choosing.is_within(
+  require choosing.fits_room(
     source.letters,
     all[word.letters.start..word.letters.end],
     room,
@@ -117,7 +117,7 @@ proof fn loses_no_letter(
   require early.size == late.size == before.places.size and word.letters.end <= all.size
   require placing.is_between_pins(all, word.letters, room)
   require placing.is_between_placed(early, late, word.letters, room)
-  require choosing.is_within(
+  require choosing.fits_room(
     before.source.letters,
     all[word.letters.start..word.letters.end],
     room,
