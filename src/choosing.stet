@@ -353,18 +353,22 @@ fn scatter(source: Page, word: [Wanted], places: [Size]) -> Int {
 
   proof if rises(places) { spans_its_size(places) }
   (first, last) = (places[0], places[places.size - 1])
-
-  // A broken word is as good as any other, though it's on more than one row.
-  if source.has_broken_word
-      and fills_word(source, word, places)
-      and source.has_line_end_between(first, last) {
-    return 0
-  }
-
   (last + 1 - first - places.size) * per_skipped_letter
     + (source.spots[last].word - source.spots[first].word) * per_word_crossed
-    + (source.spots[last].row - source.spots[first].row) * per_row_crossed
+    + rows_crossed(source, word, places) * per_row_crossed
     + if starts_at_edge(source, word[0], first) { 0 } else { for_starting_mid_word }
+}
+
+// A broken word is as good as any other, so its rows don't count. They do for letters that it only
+// lends, and for a word that only the toy's wrapping cuts.
+fn rows_crossed(source: Page, word: [Wanted], places: [Size]) -> Int {
+  (first, last) = (places[0], places[places.size - 1])
+  rows = source.spots[last].row - source.spots[first].row
+  if rows > 0 and fills_word(source, word, places) and source.has_break_between(first, last) {
+    0
+  } else {
+    rows
+  }
 }
 
 fn starts_word(source: Page, place: Size) -> Bool { source.word_at(place).letters.start == place }

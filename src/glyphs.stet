@@ -23,9 +23,6 @@ pub fn Glyph.is_apostrophe(self) -> Bool { @key == "'" }
 
 pub fn Glyph.is_hyphen(self) -> Bool { @key == "-" }
 
-// Of the glyphs that a word spans, these are all but those of a printer's break.
-pub fn Glyph.is_spelled(self) -> Bool { @kind is :letter or @is_apostrophe() }
-
 pub spec fn letter_count(glyphs: [Glyph]) -> Int { glyphs.count(glyph => glyph.kind is :letter) }
 
 // The glyph at `index` is a letter, and has `number` letters before it.
@@ -203,19 +200,22 @@ fn continues_word(before: [Glyph]) -> Bool {
 }
 
 // Makes one word of the parts of each that a printer broke across lines. Its `glyphs` then take in
-// the hyphen, the line break and the blanks around that.
-pub fn join_broken(parts: [Word], glyphs: [Glyph]) -> List<Word> {
+// the *break*: the hyphen, the line end and the blanks around that. Also returns, for each glyph,
+// whether it's in a break.
+pub fn join_broken(parts: [Word], glyphs: [Glyph]) -> (List<Word>, List<Bool>) {
   proved require are_words_of(parts, glyphs)
 
   // Every letter is still in just one word, and with no break the words are as they were.
-  claim are_words_of(result, glyphs) and result.last()?.letters.end == parts.last()?.letters.end
-  claim if has_no_break(parts, glyphs) { result == parts }
+  claim are_words_of(result.0, glyphs) and result.0.last()?.letters.end == parts.last()?.letters.end
+  claim if has_no_break(parts, glyphs) { result.0 == parts }
+  claim result.1.size == glyphs.size
 
-  var found = List<Word>()
+  var found = List<Word>(), in_break = List.filled(glyphs.size, false)
   for index, next in parts {
     invariant found.last()?.letters.end == parts[..index].last()?.letters.end
 
     if edit found.last() is some(word) and is_break(glyphs, word.glyphs.end, next.glyphs.start) {
+      in_break[word.glyphs.end..next.glyphs.start].fill(true)
       word.glyphs.end = next.glyphs.end
       word.letters.end = next.letters.end
     } else {
@@ -223,7 +223,7 @@ pub fn join_broken(parts: [Word], glyphs: [Glyph]) -> List<Word> {
     }
   }
 
-  found
+  (found, in_break)
 }
 
 spec fn has_no_break(parts: [Word], glyphs: [Glyph]) -> Bool {

@@ -10,13 +10,15 @@ const paragraph_width = 72
 pub data Spot { glyph: Size, word: Size, row: Size, column: Size }
 
 // `text` is just what the page was made from, so it makes the same page again. `letters` and
-// `spots` are indexed by place. `letters` has each one's code, from `alphabet`.
+// `spots` are indexed by place. `letters` has each one's code, from `alphabet`. `in_break` says of
+// each glyph whether it's in a printer's break.
 pub type Page {
   pub readonly text: Text,
   pub readonly glyphs: List<Glyph>,
   pub readonly rows: List<Span>,
   pub readonly width: Size,
   pub readonly words: List<Word>,
+  pub readonly in_break: List<Bool>,
   pub readonly has_broken_word: Bool,
   pub readonly letters: List<Int>,
   pub readonly spots: List<Spot>,
@@ -26,6 +28,7 @@ pub type Page {
   claim @spots.size == letter_count(@glyphs) and are_letters(@spots, @glyphs)
   claim are_in_order(@spots, @words.size, @rows.size)
   claim every word in @words { word.glyphs.start < word.glyphs.end <= @glyphs.size }
+  claim @in_break.size == @glyphs.size
   claim are_coded(@letters, @spots, @glyphs, @alphabet)
 
 spec fn are_letters(spots: [Spot], all: [Glyph]) -> Bool {
@@ -63,12 +66,28 @@ pub fn Page.new(text: Str, joins_words: Bool = true) -> Page {
   lines = glyphs.rows(all, Int.max_value())
   rows = if widest(all, lines) > max_line_width { glyphs.rows(all, paragraph_width) } else { lines }
   parts = glyphs.words(all)
-  words = if joins_words { glyphs.join_broken(parts, all) } else { parts }
-  has_broken_word = words.size < parts.size
+  (words, in_break) = if joins_words {
+    glyphs.join_broken(parts, all)
+  } else {
+    (parts, List.filled(all.size, false))
+  }
+
+  has_broken_word = in_break.has(true)
   spots = spots_in(all, rows, words)
   (letters, alphabet) = encode(spots, all)
   width = widest(all, rows)
-  Page { text, width, glyphs: all, rows, words, has_broken_word, letters, spots, alphabet }
+  Page {
+    text,
+    width,
+    glyphs: all,
+    rows,
+    words,
+    in_break,
+    has_broken_word,
+    letters,
+    spots,
+    alphabet,
+  }
 }
 
 fn widest(all: [Glyph], rows: [Span]) -> Int {
@@ -136,13 +155,19 @@ pub fn Page.word_at(self, place: Size) -> Word { @words[@spots[place].word] }
 
 // Whether the letter at `place` is the first of a broken word's second or later part.
 pub fn Page.follows_break(self, place: Size) -> Bool {
-  before = @spots.get(place - 1) else return false
-
-  // Within a word, only a break puts more than an apostrophe between two letters.
-  before.word == @spots[place].word and @spots[place].glyph - before.glyph > 2
+  @in_break.get(@spots[place].glyph - 1) == true
 }
 
-// Only the page's own line ends count, and not those of wrapping.
-pub fn Page.has_line_end_between(self, first: Size, last: Size) -> Bool {
-  @glyphs[@spots[first].glyph..@spots[last].glyph].any(glyph => glyph.kind is :line_break)
+pub fn Page.has_break_between(self, first: Size, last: Size) -> Bool {
+  @in_break[@spots[first].glyph..@spots[last].glyph].has(true)
+}
+
+// The word's letters and apostrophes, without its breaks.
+pub fn Page.spelling_of(self, word: Word) -> List<Glyph> {
+  var spelling = List<Glyph>()
+  for index in word.glyphs.start..word.glyphs.end {
+    if not @in_break[index] { spelling.push(@glyphs[index]) }
+  }
+
+  spelling
 }

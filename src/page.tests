@@ -23,3 +23,14 @@ test "any text makes a page whose letters are all in its words" (text: Text) {
   expect page.letters.size == page.glyphs.count(glyph => glyph.kind is :letter)
   for place in 0..page.letters.size { expect page.word_at(place).letters.has(place) }
 }
+
+test "a page keeps where its breaks are, with their hyphens and blanks" {
+  page = Page.new("o'er- \n ta'en x-\nY")
+  expect page.in_break.map(is_in => if is_in { "^" } else { "." }).join("") == "....^^^^.........."
+  expect List
+      .filled_by(page.letters.size, place => place)
+      .filter(place => page.follows_break(place))
+    == [3]
+  expect page.has_break_between(2, 3) and not page.has_break_between(3, 8)
+  expect glyphs.join(page.spelling_of(page.words[0])) == "o'erta'en"
+}

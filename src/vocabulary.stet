@@ -45,10 +45,9 @@ fn words_starting(source: Page, room: Span, stem: [Glyph], max_count: Size) -> L
   var found = List<List<Glyph>>(), seen = Set<List<Text>>()
   for word in words_in(source, room) {
     if found.size == max_count { break }
-    printed = source.glyphs[word.glyphs.start..word.glyphs.end]
-    if not extends(printed, stem) { continue }
+    if not extends(source, word, stem) { continue }
 
-    spelling = printed.filter(glyph => glyph.is_spelled())
+    spelling = source.spelling_of(word)
     key = spelling.map(glyph => glyph.key)
     if not seen.has(key) { found.push(spelling) }
     seen.add(key)
@@ -57,12 +56,13 @@ fn words_starting(source: Page, room: Span, stem: [Glyph], max_count: Size) -> L
   found
 }
 
-fn extends(printed: [Glyph], stem: [Glyph]) -> Bool {
+// This is asked of every word that remains, so it reads the page and copies no spelling.
+fn extends(source: Page, word: Word, stem: [Glyph]) -> Bool {
   var matched = 0
-  for glyph in printed {
-    if not glyph.is_spelled() { continue }
+  for index in word.glyphs.start..word.glyphs.end {
+    if source.in_break[index] { continue }
     if matched == stem.size { return true }
-    if glyph.key != stem[matched].key { return false }
+    if source.glyphs[index].key != stem[matched].key { return false }
     matched += 1
   }
 
