@@ -141,7 +141,7 @@ fn App.write(edit self, change: Edit) {
   @shifted = @work.shifted_since(before)
 
   // A notice would hide the reason why a letter can't be placed.
-  if @shifted.is_empty() or @work.stuck_at() is not none { return }
+  if @shifted.is_empty() or @work.mark() is not none { return }
   others = @shifted.size - 1
   @notice = "Shifted “{@work.poem.text_of(@shifted[others].glyphs)}”"
   if others > 0 {
@@ -182,7 +182,7 @@ pub fn App.save(edit self, occasion: Occasion) -> Text? {
 
   unchanged = if occasion is :asked { @shelf.still_saved_as(@work) } else { none }
   name = try (unchanged else @shelf.save(@work))
-  caution = if @work.stuck_at() is none { "" } else { " Only part of the poem was found." }
+  caution = if @work.mark() is none { "" } else { " Only part of the poem was found." }
   "Saved {@shelf.folder.display()}/{SaveFile.poem.file_name(name)} and its page.{caution}"
 }
 
@@ -199,14 +199,14 @@ fn App.save_and_tell(edit self, occasion: Occasion) -> Bool {
 
 // Says which letter can't be placed, why, and where it is in the poem, if there is one.
 pub fn App.trouble(self) -> Text? {
-  index = try @work.stuck_at()
+  index = try @work.mark()
   written = @work.poem
   word = written.words().first_where(one => one.glyphs.has(index))
     else panic("every letter is in a word")
-  "{@why_stuck(index)} It's in “{written.text_of(word.glyphs)}”, on line {written.line_of(index)}."
+  "{@why_marked(index)} It's in “{written.text_of(word.glyphs)}”, on line {written.line_of(index)}."
 }
 
-fn App.why_stuck(self, index: Size) -> Text {
+fn App.why_marked(self, index: Size) -> Text {
   (typed, source) = (@work.poem.typed, @work.source)
   letter = typed[index].glyph
   if not source.letters.has(source.value.code(letter)) {

@@ -16,7 +16,7 @@ pub fn cells(work: Erasure) -> List<Cell> {
   claim showing(result) == found(work.poem.typed, work.places.size)
 
   // So they spell the whole poem unless a letter is marked.
-  claim if work.stuck_at() is none {
+  claim if work.mark() is none {
     showing(result) == letters_in(work.poem.typed).map(letter => letter.glyph.key)
   }
 
@@ -38,7 +38,7 @@ pub spec fn stands_for(page: [Cell], source: [Glyph]) -> Bool {
   page.size == source.size and every index, cell in page {
     match cell {
       :kept(glyph) => glyph == source[index]
-      :bar(width) => width == source[index].width and source[index].kind is :letter | :mark
+      :bar(width) => width == source[index].width and source[index].kind is :letter | :punctuation
     }
   }
 }
@@ -72,7 +72,7 @@ fn cover(source: [Glyph], shown: Set<Size>) -> List<Cell> {
         glyph == source[index] and (shown.has(index) or glyph.kind is :space | :line_break)
       :bar(width) => width == source[index].width
         and not shown.has(index)
-        and source[index].kind is :letter | :mark
+        and source[index].kind is :letter | :punctuation
     }
   }
 

@@ -66,7 +66,7 @@ test "any letter may come before the break, and any lowercase one after it" {
     ("4to-\ns", "4tos"),
   )
 
-  expect words_left(prose) == (1, word) and writing(prose, word).work.stuck_at() is none
+  expect words_left(prose) == (1, word) and writing(prose, word).work.mark() is none
 }
 
 test "nothing else is a break" {

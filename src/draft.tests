@@ -145,7 +145,7 @@ test "whatever a draft's pins, it's refused or shows only its page's letters, in
     if pin is some(place) { expect "{shown[place]}" == letter }
   }
 
-  if work.stuck_at() is none {
+  if work.mark() is none {
     expect blackout.text(work).replace("█", "") == work.poem.text()
   }
 }

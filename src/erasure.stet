@@ -131,8 +131,8 @@ pub fn Erasure.move_caret(edit self, motion: Motion) {
   @poem.move_caret(motion)
 }
 
-// The index in `poem.typed` of the first letter that can't be placed.
-pub fn Erasure.stuck_at(self) -> Size? {
+// The *mark* is on the first letter that can't be placed. Returns its index in `poem.typed`.
+pub fn Erasure.mark(self) -> Size? {
   // There's a mark unless every letter has a place, and it's on the first that hasn't.
   claim (result is none) == (@places.size == letters_in(@poem.typed).size)
   claim if result is some(index) {
@@ -192,19 +192,19 @@ fn place_after(places: [Size]) -> Size {
   if places.last() is some(last) { last + 1 } else { 0 }
 }
 
-// A letter comes from its place, and a mark from the same mark straight after the glyph before.
+// A letter comes from its place, and punctuation from its match straight after the glyph before.
 pub spec fn Erasure.are_origins(self, origins: [Size?]) -> Bool {
   origins.size <= @poem.typed.size and every index, origin in origins {
     glyph = @poem.typed[index].glyph
     if @place_of(index) is some(place) {
       place < @source.spots.size and origin == @source.spots[place].glyph
     } else if origin is some(at) {
-      glyph.kind is :mark
+      glyph.kind is :punctuation
         and index > 0
         and origins[index - 1] is some(before)
         and at == before + 1
         and at < @source.glyphs.size
-        and @source.glyphs[at].kind is :mark
+        and @source.glyphs[at].kind is :punctuation
         and @source.glyphs[at].key == glyph.key
     } else {
       true
@@ -213,8 +213,8 @@ pub spec fn Erasure.are_origins(self, origins: [Size?]) -> Bool {
 }
 
 // For each glyph of the poem, the index of the page's glyph that's left showing for it. Past a
-// letter that can't be placed, only pinned letters show. A mark shows if the page happens to have
-// the same one straight after the same letter.
+// letter that can't be placed, only pinned letters show. Punctuation shows if the page happens to
+// have the same straight after the same letter.
 pub fn Erasure.origins(self) -> List<Size?> {
   claim result.size == @poem.typed.size and @are_origins(result)
   claim never panics
@@ -228,10 +228,10 @@ pub fn Erasure.origins(self) -> List<Size?> {
     if typed.glyph.kind is :letter {
       previous = (@places.get(letter) else typed.pin).map(place => @source.spots[place].glyph)
       letter += 1
-    } else if typed.glyph.kind is :mark
+    } else if typed.glyph.kind is :punctuation
         and previous is some(before)
         and @source.glyphs.get(before + 1) is some(next)
-        and next.kind is :mark
+        and next.kind is :punctuation
         and next.key == typed.glyph.key {
       previous = before + 1
     } else {

@@ -3,9 +3,9 @@ import ./examples { erasure_of }
 
 test "the first letter that can't be placed is marked, until it's deleted" {
   var work = erasure_of("the sea", "the, seat")
-  expect work.stuck_at() == 8
+  expect work.mark() == 8
   work.apply(:delete(:left))
-  expect work.stuck_at() is none
+  expect work.mark() is none
 }
 
 test "well isn't we'll, and it's isn't its" {
@@ -20,7 +20,7 @@ test "a dotless i finds its capital" {
 test "a Hindi word is found once its missing virama is put in" {
   var work = erasure_of("यह सत्य है", "सत|य")
   work.apply(:insert("\u{94d}"))
-  expect work.poem.text() == "सत्य" and work.stuck_at() is none
+  expect work.poem.text() == "सत्य" and work.mark() is none
 }
 
 test "a vowel sign that's typed before its letter is refused, and can be typed after it" {
@@ -29,25 +29,25 @@ test "a vowel sign that's typed before its letter is refused, and can be typed a
   work.apply(:insert("क"))
   expect work.poem.text() == "क"
   work.apply(:insert("ि"))
-  expect work.stuck_at() is none and blackout.text(work) == "कि ███"
+  expect work.mark() is none and blackout.text(work) == "कि ███"
 }
 
 test "a pinned word doesn't shift to make room, until it's freed" {
   var work = erasure_of("season of light and sea", "sea")
   expect work.toggle_pin()
   work.apply(:insert(" light"))
-  expect work.stuck_at() == 4 and blackout.text(work) == "██████ ██ █████ ███ sea"
+  expect work.mark() == 4 and blackout.text(work) == "██████ ██ █████ ███ sea"
 
   work.move_caret(:line_start)
   expect not work.toggle_pin()
-  expect work.stuck_at() is none and blackout.text(work) == "sea███ ██ light ███ ███"
+  expect work.mark() is none and blackout.text(work) == "sea███ ██ light ███ ███"
 }
 
 test "a word with no room before a pin gets the mark, and the pinned word still shows" {
   var work = erasure_of("a cold dog cat", "|dog")
   _ = work.toggle_pin()
   work.apply(:insert("cat "))
-  expect work.stuck_at() == 1 and blackout.text(work) == "█ c███ dog ███"
+  expect work.mark() == 1 and blackout.text(work) == "█ c███ dog ███"
 }
 
 test "an ending can be added to a pinned word" {
@@ -58,9 +58,9 @@ test "an ending can be added to a pinned word" {
 }
 
 test "only a word that's been placed can be pinned" {
-  var empty = erasure_of("sea", ""), stuck = erasure_of("sea", "seat")
+  var empty = erasure_of("sea", ""), unplaced = erasure_of("sea", "seat")
   expect empty.toggle_pin() fails :no_word
-  expect stuck.toggle_pin() fails :not_placed
+  expect unplaced.toggle_pin() fails :not_placed
 }
 
 test "a word moves from one whole word to the next, and is pinned there" {
@@ -95,7 +95,7 @@ fn with_pin(prose: Str, pinned: Str, moves: Int = 0) -> Erasure {
 test "a word that's partly pinned moves whole, though the mark is in it" {
   var work = with_pin("seas then sea", "sea")
   work.apply(:insert("s"))
-  expect work.stuck_at() == 3 and work.move_word(:later) fails :no_other_place
+  expect work.mark() == 3 and work.move_word(:later) fails :no_other_place
   work.move_word(:earlier)
   expect blackout.text(work) == "seas ████ ███" and work.poem.typed[3].pin == 3
 }

@@ -1,10 +1,10 @@
-// Text as a reader sees it: letters, marks and spaces, grouped into words and rows. The page and
-// the poem are both read by this module, so they agree on what a letter and a word are. Only the
-// page's broken words are then joined.
+// Text as a reader sees it: letters, punctuation and spaces, grouped into words and rows. The page
+// and the poem are both read by this module, so they agree on what a letter and a word are. Only
+// the page's broken words are then joined.
 import unicode
 
-// A digit counts as a letter. A mark is anything else that takes ink, such as a comma.
-pub type Kind = letter | mark | space | line_break
+// A digit counts as a letter. Punctuation is anything else that takes ink, even an emoji.
+pub type Kind = letter | punctuation | space | line_break
 
 // One character as a person would count them. Two glyphs match if they have the same `key`, and
 // `width` is in terminal columns.
@@ -17,7 +17,7 @@ pub fn Span.size(self) -> Int { @end - @start }
 
 pub fn Span.has(self, index: Int) -> Bool { @start <= index < @end }
 
-pub fn Glyph.has_ink(self) -> Bool { @kind is :letter | :mark }
+pub fn Glyph.has_ink(self) -> Bool { @kind is :letter | :punctuation }
 
 pub fn Glyph.is_apostrophe(self) -> Bool { @key == "'" }
 
@@ -124,14 +124,14 @@ fn glyph_of(cluster: Str) -> Glyph? {
 
 fn kind_of(cluster: Str) -> Kind {
   if unicode.trim(cluster).is_empty() { return :space }
-  if is_apostrophe(cluster) { return :mark }
+  if is_apostrophe(cluster) { return :punctuation }
   is_letter = cluster.char_list().any(char => unicode.is_letter(char) or unicode.is_digit(char))
-  if is_letter { :letter } else { :mark }
+  if is_letter { :letter } else { :punctuation }
 }
 
 fn is_apostrophe(cluster: Str) -> Bool { cluster is "'" | "’" | "ʼ" }
 
-// Accents are ignored only on a to z. In other scripts a mark often makes a different letter.
+// Accents are ignored only on a to z. In other scripts a sign often makes a different letter.
 fn key_of(cluster: Str) -> Text {
   if is_apostrophe(cluster) { return "'" }
 

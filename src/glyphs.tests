@@ -28,7 +28,7 @@ test "every letter matches its capital and its small form" {
   expect apart == ""
 }
 
-test "a mark in another script makes another letter" {
+test "a sign in another script makes another letter" {
   expect keys("й") != keys("и")
   expect keys("कि") != keys("का")
 }

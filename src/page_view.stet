@@ -6,7 +6,7 @@ import ./erasure { Erasure }
 import ./glyphs { Span, Word }
 
 const paper = Style { color: :numbered(240), background: :numbered(230) }
-const marker = Style { ..paper, color: :numbered(234) }
+const covering = Style { ..paper, color: :numbered(234) }
 
 // These differ in more than color, for terminals that have none.
 const found = Style { color: :numbered(16), background: :numbered(222), bold: true }
@@ -96,7 +96,7 @@ fn draw(edit frame: Frame, current: App, visible: Span, left: Int) {
       if styles.get(index) is some(style) {
         frame.put(column, row, glyph.text, style)
       } else if glyph.has_ink() and index < covered {
-        frame.put(column, row, bar.repeat(glyph.width), marker)
+        frame.put(column, row, bar.repeat(glyph.width), covering)
       } else if glyph.has_ink() {
         frame.put(column, row, glyph.text, paper)
       }
@@ -125,7 +125,7 @@ fn found_styles(work: Erasure, shifted: [Word]) -> Map<Size, Style> {
   styles
 }
 
-// How many glyphs the marker has passed over, from the top of the page.
+// How many glyphs are blacked out unless the poem uses them, from the top of the page.
 fn covered_glyphs(work: Erasure, look: Look) -> Int {
   match look {
     :uncovered => 0

@@ -35,21 +35,21 @@ pub fn svg(work: Erasure) -> Text {
 // Text that's left showing, and the column that it starts at.
 data Ink { column: Int, text: Text }
 
-// Each glyph gets its own position, so that no font can move it. One stroke of the marker runs
+// Each glyph gets its own position, so that no font can move it. One stroke of the pen runs
 // across the spaces between words, until it meets something that's kept.
 fn row_shapes(cells: [Cell], top: Int) -> List<Html> {
-  var inks = List<Ink>(), strokes = List<Span>(), column = 0, is_marker_down = false
+  var inks = List<Ink>(), strokes = List<Span>(), column = 0, is_pen_down = false
   for cell in cells {
     match cell {
       :bar(width) => {
-        if not is_marker_down { strokes.push(Span { start: column, end: column }) }
-        is_marker_down = true
+        if not is_pen_down { strokes.push(Span { start: column, end: column }) }
+        is_pen_down = true
         column += width
         strokes[strokes.size - 1].end = column
       }
       :kept(glyph) => {
         if glyph.has_ink() {
-          is_marker_down = false
+          is_pen_down = false
           add_ink(edit inks, Ink { column, text: glyph.text })
         }
 

@@ -2,8 +2,8 @@
 import ./glyphs { Span }
 
 // A letter of the poem, by its code on the page. A pinned letter may go only at that place.
-// Marks don't have to be found. But an apostrophe tells "we'll" from "well", and a hyphen lets a
-// word begin or end at a printer's break.
+// Punctuation doesn't have to be found. But an apostrophe tells "we'll" from "well", and a hyphen
+// lets a word begin or end at a printer's break.
 pub data Wanted {
   letter: Int,
   pin: Size? = none,

@@ -1,26 +1,26 @@
 // In these tests, | is the caret.
-fn poem_of(marked: Str) -> Poem {
-  (before, after) = marked.cut('|')
+fn poem_of(text: Str) -> Poem {
+  (before, after) = text.cut('|')
   var poem = Poem.new()
   poem.apply(:insert(before + (after else "")))
   poem.caret = glyphs.split(before).size
   poem
 }
 
-fn Poem.marked(self) -> Text {
+fn Poem.with_caret(self) -> Text {
   glyphs.join(@glyphs()[..@caret]) + "|" + glyphs.join(@glyphs()[@caret..])
 }
 
-fn moved(marked: Str, motion: Motion) -> Text {
-  var poem = poem_of(marked)
+fn moved(text: Str, motion: Motion) -> Text {
+  var poem = poem_of(text)
   poem.move_caret(motion)
-  poem.marked()
+  poem.with_caret()
 }
 
-fn edited(marked: Str, change: Edit) -> Text {
-  var poem = poem_of(marked)
+fn edited(text: Str, change: Edit) -> Text {
+  var poem = poem_of(text)
   poem.apply(change)
-  poem.marked()
+  poem.with_caret()
 }
 
 test "the caret moves by letters, words and lines" {

@@ -45,7 +45,7 @@ test "two saves that differ only in their pins open with their own" with scenari
   })
 }
 
-test "a word that's partly pinned, and a poem that's stuck, open as they were" with scenarios {
+test "a word that's partly pinned, and a poem with a mark, open as they were" with scenarios {
   on_new_machine(() => {
     leave(start("calm.txt"), "sea{pin}s{new_poem}was{pin}{home}calm ")
     first = start("--open poems/poem-001.txt")

@@ -234,12 +234,12 @@ fn Game.showing_in_text(self) -> List<Bool> {
 
 fn Game.check_letters(self, showing: [Bool]) {
   (letters, count) = (letters_of(@poem), placeable_count(@page, @poem))
-  marked = @work().stuck_at()
+  marked = @work().mark()
   expect marked.map(index => letters_of(@poem[..index]).size)
     == if count < letters.size { some(count) } else { none }
   if marked is some(index) { expect @poem[index].is_letter }
 
-  // The letters that show pair off with the poem's, and each takes the marks that follow them both.
+  // The letters that show pair off with the poem's, and each takes the punctuation after them both.
   on_page = letter_indexes(@page)
   var places = List.filled_by(on_page.size, place => place).filter(place => showing[on_page[place]])
   var expected = List.filled(@page.size, false)
@@ -260,7 +260,7 @@ fn Game.check_letters(self, showing: [Bool]) {
 
 // A word that the mark cuts short is judged by the part of it that's found.
 fn Game.check_whole_words(self) {
-  words = model.written_words(@page, @poem[..@work().stuck_at() else @poem.size])
+  words = model.written_words(@page, @poem[..@work().mark() else @poem.size])
   expect words.count(word => word.is_whole_at(word.share_of(@work().places)))
     == model.most_whole(@page, @poem, words)
 }
@@ -272,7 +272,7 @@ fn Game.check_screen(self, size: (Int, Int), scroll: (Int, Int) = (0, 0)) {
     screen.state.viewport = Viewport { left: scroll.0, top: scroll.1, follows: :nothing }
   }
 
-  // At first, the marker stops at the last letter that's placed before the caret.
+  // At first, the blacking out stops at the last letter that's placed before the caret.
   (showing, count) = (@showing_in_text(), placeable_count(@page, @poem))
   passed = min(letters_of(@poem[..@work().poem.caret]).size, count)
   at_caret = letter_indexes(@page).filter(index => showing[index])[..passed].last() else 0

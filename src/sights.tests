@@ -62,7 +62,7 @@ pub fn check_picture(work: Erasure, page: [Seen], showing: [Bool]) {
 }
 
 // The page's panel is in the top left corner of the screen, and has a margin of one column.
-// The marker has passed over the first `covered` characters.
+// It's blacked out as far as the first `covered` characters.
 pub fn check_screen(frame: Frame, state: State, page: [Seen], showing: [Bool], covered: Int) {
   screen = frame.text()
   lines = screen.lines().map(line => line.char_list())

@@ -22,7 +22,7 @@ const min_panel_height = 3
 const quiet = Style { dim: true }
 const suggestion = Style { color: :green, bold: true }
 const warning = Style { color: :red, bold: true }
-const stuck_letter = Style { ..warning, reverse: true }
+const marked_letter = Style { ..warning, reverse: true }
 
 // This runs several times for each key, so the state may change only inside a handler.
 pub fn show(edit state: State) {
@@ -125,7 +125,7 @@ fn draw_vocabulary(edit frame: Frame, work: Erasure) {
 }
 
 fn draw_poem(edit frame: Frame, work: Erasure) {
-  (all, caret, stuck) = (work.poem.glyphs(), work.poem.caret, work.stuck_at())
+  (all, caret, mark) = (work.poem.glyphs(), work.poem.caret, work.mark())
   if all.is_empty() { frame.put(0, 0, "Type a poem.", quiet) }
 
   // The last column is left for the caret.
@@ -138,8 +138,8 @@ fn draw_poem(edit frame: Frame, work: Erasure) {
   for row, span in rows[top..].first_items(frame.rows) {
     var column = 0
     for index in span.start..span.end {
-      style = match stuck {
-        some(at) if index == at => stuck_letter
+      style = match mark {
+        some(at) if index == at => marked_letter
         _ if work.poem.typed[index].pin is not none => page_view.pinned
         some(at) if index > at => quiet
         else => Style {}

@@ -34,7 +34,7 @@ test "the page can be seen all blacked out, or uncovered" {
 }
 
 test "the first letter that can't be placed is marked, with the reason" {
-  expect text_in(frame_after(prose, "the lazy sea"), stuck_letter) == "z"
+  expect text_in(frame_after(prose, "the lazy sea"), marked_letter) == "z"
   expect screen_after("the lazy sea").contains("This page has no “z”.")
   expect screen_after("light of").contains("No “o” is left on the page.")
   expect screen_after("sea{pin} light").contains("No “i” is left around the pinned words.")
@@ -65,7 +65,7 @@ test "on a small screen, a status that wraps leaves a row each of the page and t
   expect screen.contains("│ the sea ") and screen.contains("│ end ")
 }
 
-test "a pinned word is marked on the page and in the poem" {
+test "a pinned word is highlighted on the page and in the poem" {
   expect text_in(frame_after(prose, "the sea{pin}"), page_view.pinned) == "seasea"
   expect screen_after(pin).contains("Put the caret on a word first.")
 }
@@ -124,13 +124,13 @@ test "a pinned word that's in the way can be moved out of it" {
   moved = typed + back + forward
   expect page_after(page, moved) == "███ ██ calm█ ██ was"
   expect text_in(frame_after(page, moved), page_view.pinned) == "waswas"
-  expect text_in(frame_after(page, moved), stuck_letter) == ""
+  expect text_in(frame_after(page, moved), marked_letter) == ""
 }
 
 test "it moves even if the mark is still there afterwards" {
   (page, moved) = ("was it was calm? it was", "was{pin}{home}calm {end}{forward}")
   expect page_after(page, moved) == "███ ██ was █████ ██ ███"
-  expect text_in(frame_after(page, moved), stuck_letter) == "c"
+  expect text_in(frame_after(page, moved), marked_letter) == "c"
   expect page_after(page, moved + forward) == "███ ██ ███ calm█ ██ was"
 }
 
@@ -275,7 +275,7 @@ test "a poem opens with its end in sight, wherever the page was scrolled to" {
   expect frame_after(tall, "{look}{page_down}{list}\r").text().contains("Page · lines 43–62 of 62")
 }
 
-test "the status of a poem that opens stuck leaves room for the poem" {
+test "the status of a poem that opens with a mark leaves room for the poem" {
   Fs.write_file("poems/poem-001.txt", "z".repeat(3000))
   screen = screen_after("{list}\r")
   expect screen.contains("it has no draft. This page has no “z”.") and screen.contains("││ zzz")
