@@ -64,11 +64,11 @@ pub fn App.start_with(edit self, files: Files) {
 }
 
 fn App.replace_poem(edit self, files: Files) {
-  Opened { file, work, draft } = opening.open(files, @starting_page)
+  Opened { file, work, agreement } = opening.open(files, @starting_page)
   name = file.name() else panic("a file that was read has a name")
   @shelf.set_origin(file, work)
   (@work, @look, @has_just_opened) = (work, :working, true)
-  @notice = "Opened {name}{draft.remark}."
+  @notice = "Opened {name}{agreement.remark}."
 }
 
 pub fn App.act(edit self, action: Action) {

@@ -32,22 +32,22 @@ data Cost { pieced_words: Int = 0, blemishes: Int = 0 }
 Cost is Ordered
 
 // The cheapest way to place the poem up to some word so that the page is free from `end` on.
-// `places` are that word's, and `previous` is the path that it extends in the word before's list.
-data Path { end: Size = 0, cost: Cost = Cost {}, places: List<Size> = [], previous: Size = 0 }
+// `places` are that word's, and `previous` is the route that it extends in the word before's list.
+data Route { end: Size = 0, cost: Cost = Cost {}, places: List<Size> = [], previous: Size = 0 }
 
-// There's a path, they're in the order of their ends, and none ends after `limit`.
-spec fn are_paths(source: Page, paths: [Path], limit: Int) -> Bool {
-  paths.size > 0 and every index, path in paths {
-    path.end <= limit
-      and is_in_budget(source, path.cost, path.end)
-      and (index == 0 or paths[index - 1].end <= path.end)
+// There's a route, they're in the order of their ends, and none ends after `limit`.
+spec fn are_routes(source: Page, routes: [Route], limit: Int) -> Bool {
+  routes.size > 0 and every index, route in routes {
+    route.end <= limit
+      and is_in_budget(source, route.cost, route.end)
+      and (index == 0 or routes[index - 1].end <= route.end)
   }
 }
 
-// Each path spells the word, and extends one of the `count` before it.
-spec fn all_spell(source: Page, word: [Wanted], paths: [Path], count: Int) -> Bool {
-  every path in paths {
-    spells(source.letters, word, path.places) and path.previous < count
+// Each route spells the word, and extends one of the `count` before it.
+spec fn all_spell(source: Page, word: [Wanted], routes: [Route], count: Int) -> Bool {
+  every route in routes {
+    spells(source.letters, word, route.places) and route.previous < count
   }
 }
 
@@ -77,10 +77,10 @@ fn propose(source: Page, poem: [Wanted], words: [Span]) -> List<Size> {
     span.start < span.end <= latest.size and span.start == end_of(spans, index)
   }
 
-  var stages: List<List<Path>> = [[Path {}]]
+  var stages: List<List<Route>> = [[Route {}]]
   for index, span in spans {
     invariant stages.size == index + 1
-    invariant are_paths(
+    invariant are_routes(
       source,
       stages[index],
       latest.get(end_of(spans, index)) else source.letters.size,
@@ -95,36 +95,36 @@ fn propose(source: Page, poem: [Wanted], words: [Span]) -> List<Size> {
   }
 
   var chosen = stages[spans.size].find_min_by(
-    path => (path.cost.pieced_words, path.cost.blemishes + path.end)
-  ) else panic("letters that can be placed have a path")
+    route => (route.cost.pieced_words, route.cost.blemishes + route.end)
+  ) else panic("letters that can be placed have a route")
   var spelled = List<List<Size>>()
   for index, span in reverse spans {
-    path = stages[index + 1][chosen]
-    spelled.push(in_longest_runs(source, poem[span.start..span.end], path.places))
-    chosen = path.previous
+    route = stages[index + 1][chosen]
+    spelled.push(in_longest_runs(source, poem[span.start..span.end], route.places))
+    chosen = route.previous
   }
 
   spelled.reversed().flat_map(places => places)
 }
 
-// Adds a word to the paths, at `last` or before. One that ends later is worth keeping only if it's
-// cheaper, so a list of paths is short, with rising ends and falling costs.
-fn extend(source: Page, paths: [Path], word: [Wanted], last: [Size]) -> List<Path> {
+// Adds a word to the routes, at `last` or before. One that ends later is worth keeping only if it's
+// cheaper, so a list of routes is short, with rising ends and falling costs.
+fn extend(source: Page, routes: [Route], word: [Wanted], last: [Size]) -> List<Route> {
   proved require word.size > 0 and spells(source.letters, word, last)
-  proved require are_paths(source, paths, last[0])
+  proved require are_routes(source, routes, last[0])
 
-  claim are_paths(source, result, last[word.size - 1] + 1)
-  claim all_spell(source, word, result, paths.size)
+  claim are_routes(source, result, last[word.size - 1] + 1)
+  claim all_spell(source, word, result, routes.size)
   claim never panics
   claim terminates
 
-  var extended = List<Path>(), places = List<Size>()
-  while next_spelling(source.letters, word, paths[0].end, last, edit places) {
+  var extended = List<Route>(), places = List<Size>()
+  while next_spelling(source.letters, word, routes[0].end, last, edit places) {
     invariant extended.is_empty() == places.is_empty()
-    invariant places.is_empty() or are_paths(source, extended, places[word.size - 1] + 1)
+    invariant places.is_empty() or are_routes(source, extended, places[word.size - 1] + 1)
     decreases last[0] - (places.first() else -1)
 
-    (previous, so_far) = best_lead_in(source, paths, places[0])
+    (previous, so_far) = best_lead_in(source, routes, places[0])
     cost = Cost {
       pieced_words: so_far.pieced_words + if is_whole(source, word, places) { 0 } else { 1 },
       blemishes: so_far.blemishes + scatter(source, word, places),
@@ -133,31 +133,31 @@ fn extend(source: Page, paths: [Path], word: [Wanted], last: [Size]) -> List<Pat
     end = places[places.size - 1] + 1
     if extended.last() is some(best) and best.cost <= cost { continue }
     if extended.last()?.end == end { _ = extended.pop() }
-    extended.push(Path { end, cost, places, previous })
+    extended.push(Route { end, cost, places, previous })
   }
 
   extended
 }
 
-// Which path a word that begins at `start` should follow, and what that costs.
-fn best_lead_in(source: Page, paths: [Path], start: Size) -> (Size, Cost) {
-  proved require are_paths(source, paths, source.letters.size)
-  proved require paths[0].end <= start < source.letters.size
+// Which route a word that begins at `start` should follow, and what that costs.
+fn best_lead_in(source: Page, routes: [Route], start: Size) -> (Size, Cost) {
+  proved require are_routes(source, routes, source.letters.size)
+  proved require routes[0].end <= start < source.letters.size
 
-  claim result.0 < paths.size and 0 <= result.1.pieced_words <= start
+  claim result.0 < routes.size and 0 <= result.1.pieced_words <= start
   claim 0 <= result.1.blemishes <= budget(source, start) + for_touching_previous_word
   claim never panics
   claim terminates
 
-  last = paths.partition_point(path => path.end <= start) - 1
-  cost = paths[last].cost
-  if paths[last].end < start or starts_word(source, start) or source.follows_break(start) {
+  last = routes.partition_point(route => route.end <= start) - 1
+  cost = routes[last].cost
+  if routes[last].end < start or starts_word(source, start) or source.follows_break(start) {
     return (last, cost)
   }
 
   touching = Cost { ..cost, blemishes: cost.blemishes + for_touching_previous_word }
-  if last > 0 and paths[last - 1].cost <= touching {
-    (last - 1, paths[last - 1].cost)
+  if last > 0 and routes[last - 1].cost <= touching {
+    (last - 1, routes[last - 1].cost)
   } else {
     (last, touching)
   }

@@ -51,7 +51,7 @@ spec fn are_alike(first: [Typed], second: [Typed]) -> Bool {
   }
 }
 
-spec fn spells(characters: [Character], typed: [Typed]) -> Bool {
+spec fn are_recorded_as(typed: [Typed], characters: [Character]) -> Bool {
   characters.size == typed.size and every index, one in typed {
     one.glyph.text == characters[index].text and one.pin == characters[index].pin
   }
@@ -68,7 +68,7 @@ fn draft_of(work: Erasure) -> Draft {
 
 fn restore(saved: Draft) -> Erasure? {
   claim if result is some(work) {
-    work.source.text == saved.page and spells(saved.poem, work.poem.typed)
+    work.source.text == saved.page and are_recorded_as(work.poem.typed, saved.poem)
   }
 
   claim if result is some(work) and saved.places is some(places) { work.places == places }

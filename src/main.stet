@@ -93,8 +93,8 @@ fn run_on_screen(edit state: State, edit last_save: LastSave) -> ui.Ending {
 fn run_and_save(edit state: State, edit last_save: LastSave) -> ui.Ending {
   options = ui.Options { uses_mouse: false }
   ending = with ScreenIo = Spooled {} {
-    ui.run(edit state, options, (edit draft, edit provider) => with ui.View = edit provider {
-      view.show(edit draft)
+    ui.run(edit state, options, (edit current, edit provider) => with ui.View = edit provider {
+      view.show(edit current)
     })
   }
 

@@ -6,14 +6,14 @@ import ./naming { Files }
 import ./page { Page }
 import ./poem { Poem, file_holds }
 
-// What became of the draft. `remark` follows the poem's name in the status.
-pub table Match | remark: Str {
-  agrees        | ""
-  edited        | " without pins: it was edited after it was saved"
-  missing       | " on this page: it has no draft"
+// How the draft stands with the poem's file. `remark` follows the poem's name in the status.
+pub table Agreement | remark: Str {
+  agrees            | ""
+  edited            | " without pins: it was edited after it was saved"
+  missing           | " on this page: it has no draft"
 }
 
-pub data Opened { file: Path, work: Erasure, draft: Match }
+pub data Opened { file: Path, work: Erasure, agreement: Agreement }
 
 pub type Refusal = unreadable(io.Error) | damaged_draft(Path)
 
@@ -30,8 +30,8 @@ pub fn open(files: Files, starting_page: Frozen<Page>) -> Opened {
   claim never uses files except [io.read_text]
 
   text = io.read_text(files.poem) catch e { fail Refusal.unreadable(e) }
-  (work, how) = take_up(text, read_draft(files), starting_page)
-  Opened { file: files.poem, work, draft: how }
+  (work, agreement) = take_up(text, read_draft(files), starting_page)
+  Opened { file: files.poem, work, agreement }
 }
 
 // Returns none only if there's no draft.
@@ -45,7 +45,7 @@ fn read_draft(files: Files) -> Erasure? {
   draft.decode(text) else fail Refusal.damaged_draft(file)
 }
 
-fn take_up(text: Str, take saved: Erasure?, starting_page: Frozen<Page>) -> (Erasure, Match) {
+fn take_up(text: Str, take saved: Erasure?, starting_page: Frozen<Page>) -> (Erasure, Agreement) {
   // The poem is always one that the file holds. Only a draft that agrees with it gives it any pins.
   claim match old saved {
     none => result.1 is :missing

@@ -25,7 +25,7 @@ test "a file agrees with its draft if it reads the same, whatever its line endin
   )
 
   opened = open_on_calm()
-  expect opened.draft is :agrees and opened.work.poem == work.poem.trimmed()
+  expect opened.agreement is :agrees and opened.work.poem == work.poem.trimmed()
 }
 
 // Saves the poem in an empty folder, and opens it. Reading it mustn't call for a copy, either.
@@ -34,7 +34,7 @@ fn check_opens_as_saved(work: Erasure, line_end: Str = "\n") {
   save_as_first(work)
   io.save("poems/poem-001.txt", io.read_text("poems/poem-001.txt").replace("\n", line_end))
   opened = open_on_calm()
-  expect opened.draft is :agrees and opened.work.poem == work.poem.trimmed()
+  expect opened.agreement is :agrees and opened.work.poem == work.poem.trimmed()
   expect blackout.text(opened.work) == blackout.text(work)
 
   var shelf = Shelf.new("poems")
@@ -105,7 +105,7 @@ test "any other edit costs the pins, but not the page" {
   edited = each("The sea", "the sea,", " the sea", "the\nsea", "the", "")
   Fs.write_file("poems/poem-001.txt", "{edited}\n")
   opened = open_on_calm()
-  expect opened.draft is :edited and not has_pins(opened.work)
+  expect opened.agreement is :edited and not has_pins(opened.work)
   expect opened.work.poem.text() == edited and opened.work.poem.caret == edited.size
   expect opened.work.source.text == first_save().source.text
 }
@@ -132,7 +132,7 @@ test "a character that's put into a poem or taken out of it is always an edit" (
     for edited in [before + after[char.utf8_size()..]]
         + Change.all.map(change => before + change.text + after) {
       Fs.write_file("poems/poem-001.txt", "{edited}\n")
-      expect open_on_calm().draft is :edited
+      expect open_on_calm().agreement is :edited
       expect shelf.still_in(work) is none and shelf.still_saved_as(work) is none
     }
   }
@@ -141,7 +141,7 @@ test "a character that's put into a poem or taken out of it is always an edit" (
 test "a text is read as a paste is" {
   Fs.write_file("poems/poem-001.txt", "\tthe\r\nि\x1bﬁ \r\n")
   opened = open_on_calm()
-  expect opened.draft is :missing and opened.work.poem.text() == "        the\nfi"
+  expect opened.agreement is :missing and opened.work.poem.text() == "        the\nfi"
   expect opened.work.poem.caret == 14
 }
 

@@ -23,7 +23,7 @@ test "a poem is saved with its draft, and a change to its pins alone is saved ag
   expect draft.decode(io.read_text("poems/poem-002.draft"))?.poem == work.poem
 }
 
-test "a blank poem isn't saved, and a draft is saved again only if it has changed" {
+test "a blank poem isn't saved, and another is saved again only if it has changed" {
   var shelf = Shelf.new("poems"), work = erasure_of("one one", "one")
   expect shelf.save(erasure_of(prose, " \n")) is none and Fs.files.is_empty()
   expect shelf.save(work) == "poem-001"
