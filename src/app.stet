@@ -35,18 +35,22 @@ pub type Action =
   | start_new_poem
   | show_list
   | close_list
-  | open(name: Text)
 
-// `shifted` and `notice` are about the latest action, and are empty if there's nothing to say.
-// `has_just_opened` says that it opened a poem, whose trouble is then told after the notice.
-// `listed` has the saved poems while she's choosing one.
+// What she's told about the latest action.
+type Notice = nothing | told(Text) | opened(Text)
+
+// What the status says. A notice stands alone. A report gives the poem's trouble, after the news
+// that it has opened, and either part may be empty.
+pub type Status = notice(Text) | report(opening: Text, trouble: Text)
+
+// `shifted` has the words that the latest action shifted, and `listed` has the saved poems while
+// she's choosing one.
 pub type App {
   pub readonly work: Erasure,
   pub readonly look: Look = :working,
   pub readonly shifted: List<Word> = [],
-  pub readonly notice: Text = "",
-  pub readonly has_just_opened: Bool = false,
   pub readonly listed: Frozen<List<Entry>>? = none,
+  notice: Notice = :nothing,
   starting_page: Frozen<Page>,
   shelf: Shelf,
 }
@@ -67,8 +71,15 @@ fn App.replace_poem(edit self, files: Files) {
   Opened { file, work, agreement } = opening.open(files, @starting_page)
   name = file.name() else panic("a file that was read has a name")
   @shelf.set_origin(file, work)
-  (@work, @look, @has_just_opened) = (work, :working, true)
-  @notice = "Opened {name}{agreement.remark}."
+  (@work, @look) = (work, :working)
+  @notice = :opened("Opened {name}{agreement.remark}.")
+}
+
+fn App.tell(edit self, take message: Text) { @notice = :told(message) }
+
+fn App.forget_last_action(edit self) {
+  @shifted.clear()
+  (@notice, @listed) = (:nothing, none)
 }
 
 pub fn App.act(edit self, action: Action) {
@@ -78,15 +89,13 @@ pub fn App.act(edit self, action: Action) {
   }
 
   // A poem is cleared away only if saving it didn't fail, or the file it came from still holds it.
-  claim if action is :start_new_poem | :open(_) {
+  claim if action is :start_new_poem {
     @work.poem.typed == old @work.poem.typed
       or Shelf.save returned _
       or Shelf.still_in returned some(_)
   }
 
-  @notice.clear()
-  @shifted.clear()
-  (@has_just_opened, @listed) = (false, none)
+  @forget_last_action()
   match action {
     :write(change) => @write(change)
     :move_caret(motion) => @work.move_caret(motion)
@@ -101,38 +110,43 @@ pub fn App.act(edit self, action: Action) {
     }
     :show_list => @show_list()
     :close_list => {}
-    :open(name) => @open(name)
   }
 }
 
 fn App.show_list(edit self) {
-  entries = listing.poems_in(@shelf.folder) catch e {
-    return @notice.add("Can't list the poems: {e}")
-  }
+  entries = listing.poems_in(@shelf.folder) catch e { return @tell("Can't list the poems: {e}") }
 
-  if entries.is_empty() { return @notice.add("No poems are saved yet.") }
+  if entries.is_empty() { return @tell("No poems are saved yet.") }
   @listed = Frozen.of(entries)
 }
 
-fn App.open(edit self, name: Str) {
+// Saves her poem, and takes up one from the list. Returns whether that opened.
+pub fn App.open(edit self, name: Str) -> Bool {
   // It's her own poem that's saved, before the other is even read.
   claim before Shelf.save(_, work) { identical(work, old @work) }
   claim before opening.open(_, _) { Shelf.save returned _ or Shelf.still_in returned some(_) }
 
   // Unless the other one opens, she's back at hers as it was.
   claim identical(@work, old @work) or opening.open returned _
+  claim result == (opening.open returned _)
 
+  @forget_last_action()
   files = Files.in_folder(@shelf.folder, name)
   was_hers = @shelf.latest == name
-  if not @save_and_tell(:moving_on) { return }
+  if not @save_and_tell(:moving_on) { return false }
 
   // If the poem has gone since it was listed, that save may have taken its number.
   if @shelf.latest == name and not was_hers {
-    @notice = "Not opened: {io.error(files.poem, :missing)}"
-    return
+    @tell("Not opened: {io.error(files.poem, :missing)}")
+    return false
   }
 
-  @replace_poem(files) catch refusal { @notice = "Not opened: {refusal}" }
+  @replace_poem(files) catch refusal {
+    @tell("Not opened: {refusal}")
+    return false
+  }
+
+  true
 }
 
 fn App.write(edit self, change: Edit) {
@@ -143,32 +157,34 @@ fn App.write(edit self, change: Edit) {
   // A notice would hide the reason why a letter can't be placed.
   if @shifted.is_empty() or @work.mark() is not none { return }
   others = @shifted.size - 1
-  @notice = "Shifted “{@work.poem.text_of(@shifted[others].glyphs)}”"
+  var message = "Shifted “{@work.poem.text_of(@shifted[others].glyphs)}”"
   if others > 0 {
-    @notice.add(" and {others.with_noun("other word", "other words")}")
+    message.add(" and {others.with_noun("other word", "other words")}")
   }
 
-  @notice.add(if change is :insert(_) { " to make room." } else { " back." })
+  message.add(if change is :insert(_) { " to make room." } else { " back." })
+  @tell(message)
 }
 
 fn App.complete(edit self) {
-  [first] =
-    vocabulary.completions(@work, 1) else return @notice.add("No word on the page finishes that.")
+  [first] = vocabulary.completions(@work, 1) else return @tell("No word on the page finishes that.")
   @write(:insert(first.rest))
 }
 
 fn App.toggle_pin(edit self) {
-  is_pinned = @work.toggle_pin() catch refusal { return @notice.add(refusal.message) }
-  @notice = if is_pinned {
-    "Pinned. That word stays where it is."
-  } else {
-    "Freed. That word may shift again."
-  }
+  is_pinned = @work.toggle_pin() catch refusal { return @tell(refusal.message) }
+  @tell(
+    if is_pinned {
+      "Pinned. That word stays where it is."
+    } else {
+      "Freed. That word may shift again."
+    }
+  )
 }
 
 fn App.move_word(edit self, direction: Direction) {
-  @work.move_word(direction) catch refusal { return @notice.add(refusal.message) }
-  @notice = "Moved and pinned."
+  @work.move_word(direction) catch refusal { return @tell(refusal.message) }
+  @tell("Moved and pinned.")
 }
 
 // Moving on is quitting, starting a new poem or opening another.
@@ -189,12 +205,22 @@ pub fn App.save(edit self, occasion: Occasion) -> Text? {
 // Returns false if the save failed.
 fn App.save_and_tell(edit self, occasion: Occasion) -> Bool {
   message = @save(occasion) catch e {
-    @notice = "Not saved: {e}"
+    @tell("Not saved: {e}")
     return false
   }
 
-  @notice = message else "There's no poem to save yet."
+  @tell(message else "There's no poem to save yet.")
   true
+}
+
+pub fn App.status(self) -> Status {
+  opening = match @notice {
+    :told(message) => return :notice(message)
+    :opened(message) => "{message} "
+    :nothing => ""
+  }
+
+  :report(opening, @trouble() else "")
 }
 
 // Says which letter can't be placed, why, and where it is in the poem, if there is one.

@@ -13,15 +13,15 @@ test "whatever the disk does, opening a poem loses neither it nor mine" {
   var mine = writing(calm, "was")
   mine.act(:toggle_pin)
   written = copy mine.work
-  simulate(() => mine.act(:open("poem-001")))
+  has_opened = simulate(() => mine.open("poem-001"))
 
   expect before.all((name, contents) => Fs.files[name] == contents)
-  if mine.has_just_opened {
+  if has_opened {
     expect Fs.files["poems/poem-002.txt"] == "was\n" and mine.work.poem.text() == "the sea"
-    mine.act(:open("poem-002"))
-    expect mine.notice == "Opened poem-002.txt."
+    expect mine.open("poem-002") and mine.status() == :report("Opened poem-002.txt. ", "")
   } else {
-    expect mine.notice.starts_with("Not saved: ") or mine.notice.starts_with("Not opened: ")
+    expect mine.status() is :notice(told)
+      and (told.starts_with("Not saved: ") or told.starts_with("Not opened: "))
   }
 
   expect mine.work.poem == written.poem and blackout.text(mine.work) == blackout.text(written)
@@ -32,7 +32,7 @@ test "members who open a poem at the same moment all keep their own" {
   poems = ["sea", "was", "calm"]
   opened = simulate(only: [], () => tasks.map(poems, text => {
     var mine = writing(calm, text)
-    mine.act(:open("poem-001"))
+    expect mine.open("poem-001")
     mine.work.poem
   }))
 
@@ -46,9 +46,8 @@ test "a poem that's opened as it's being saved is whole, with all of its draft o
   var mine = writing(calm)
   simulate(only: [], () => {
     _ = tasks.all(
-      () => while not mine.has_just_opened {
-        mine.act(:open("poem-001"))
-        expect not mine.notice.contains(".draft")
+      () => while not mine.open("poem-001") {
+        expect mine.status() is :notice(told) and not told.contains(".draft")
         _ = tasks.sleep(1ms)
       },
       () => save_as_first(first_save()),
@@ -56,5 +55,6 @@ test "a poem that's opened as it's being saved is whole, with all of its draft o
   })
 
   expect mine.work.poem.text() == "the sea"
-  expect mine.work.poem == first_save().poem or mine.notice.ends_with("it has no draft.")
+  expect mine.status() is :report(told, _)
+    and (mine.work.poem == first_save().poem or told.ends_with("it has no draft. "))
 }

@@ -2,7 +2,7 @@
 import extra/tui { Event, Key, Mods }
 import ./app { Action }
 
-pub type Command = act(Action) | scroll(columns: Int, rows: Int) | quit
+pub type Command = act(Action) | open(name: Text) | scroll(columns: Int, rows: Int) | quit
 
 pub const reminder =
   "Tab finish  ^P pin  ^B ^F move  ^O view  PgDn  ^S save  ^R open  ^N new  ^Q quit"
@@ -23,7 +23,7 @@ pub fn command_for(event: Event) -> Command? {
 // `selected` is the name of a poem. The list itself takes the keys that move through it.
 pub fn list_command_for(event: Event, selected: Str) -> Command? {
   match event {
-    :key(:enter, _) | :key(:char('j'), :ctrl) => Command.act(:open(selected))
+    :key(:enter, _) | :key(:char('j'), :ctrl) => Command.open(selected)
     :key(:escape, _) => Command.act(:close_list)
     :key(:char('q'), :ctrl) => Command.quit
     else => none

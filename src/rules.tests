@@ -138,7 +138,7 @@ fn Game.move_word(edit self, direction: Direction) {
 
   known = current.filter_map(place => place)
   if known.is_empty() {
-    expect @state.app.notice == "That word has no place on the page yet."
+    expect @state.app.status() == :notice("That word has no place on the page yet.")
     return
   }
 
@@ -149,7 +149,8 @@ fn Game.move_word(edit self, direction: Direction) {
   }
 
   if @work().poem == before.poem {
-    expect @state.app.notice == "That word can go no further that way." and that_way.is_empty()
+    expect @state.app.status() == :notice("That word can go no further that way.")
+      and that_way.is_empty()
 
     // If the mark is in the word, any spelling that has room is in one direction or the other.
     if first <= before.places.size < first + word.size and not options.is_empty() {
@@ -177,16 +178,17 @@ fn Game.reopen(edit self) {
   next.act(:show_list)
   entries = copy next.listed else panic("it was saved")
   name = entries.value[0].name
-  next.act(:open(name))
+  has_opened = next.open(name)
 
   // The toy refuses a page with no letters, at the start or in a draft.
   if letters_of(@page).is_empty() {
-    expect next.notice.starts_with("Not opened: ")
+    expect not has_opened and next.status() is :notice(told) and told.starts_with("Not opened: ")
     return
   }
 
   @poem.truncate(last + 1)
-  expect next.notice == "Opened {name}.txt." and next.work.poem.caret == @poem.size
+  expect has_opened and next.status() is :report(told, _) and told == "Opened {name}.txt. "
+  expect next.work.poem.caret == @poem.size
   expect Fs.files["poems/{name}.page.txt"] == "{blackout.text(next.work)}\n"
   expect Fs.files["poems/{name}.page.svg"] == picture.svg(next.work)
   @state = State { app: next }

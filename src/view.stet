@@ -1,7 +1,7 @@
 // What the screen shows.
 import extra/term_ui as ui
 import extra/tui { Frame, Run, Style }
-import ./app { App }
+import ./app { App, Status }
 import ./erasure { Erasure }
 import ./glyphs
 import ./keys
@@ -31,7 +31,7 @@ pub fn show(edit state: State) {
   ui.intercept_keys(event => state.obey(keys.command_for(event) else return false))
   ui.with_size((_, screen_rows) => {
     ui.with_size((columns, rows) => panes(edit state, columns, rows))
-    status_line(state.app, screen_rows)
+    status_line(state.app.status(), screen_rows)
     ui.label(keys.reminder, style: quiet)
   })
 }
@@ -43,11 +43,11 @@ fn State.obey(edit self, command: keys.Command) -> Bool {
       match action {
         :change_look | :close_list => {}
         :show_list => @selected = 0
-        :open(_) => if @app.has_just_opened { @viewport = Viewport {} }
         :toggle_pin | :move_word(_) => @viewport.follows = :word_at_caret
         else => @viewport.follows = :caret
       }
     }
+    :open(name) => if @app.open(name) { @viewport = Viewport {} }
     :scroll(columns, rows) => @viewport.scroll(columns, rows)
     :quit => ui.quit()
   }
@@ -151,15 +151,13 @@ fn draw_poem(edit frame: Frame, work: Erasure) {
   }
 }
 
-fn status_line(current: App, screen_rows: Size) {
-  if not current.notice.is_empty() and not current.has_just_opened {
-    return ui.text(current.notice)
+fn status_line(status: Status, screen_rows: Size) {
+  match status {
+    :notice(message) => ui.text(message)
+
+    // This wraps to show a whole word, but mustn't push the poem off the screen.
+    :report(opening, trouble) => ui.column(height: :at_most(screen_rows.ceil_div(3)), () => {
+      ui.styled_text([Run { text: opening }, Run { text: trouble, style: warning }])
+    })
   }
-
-  notice = if current.has_just_opened { "{current.notice} " } else { "" }
-
-  // This wraps to show a whole word, but mustn't push the poem off the screen.
-  ui.column(height: :at_most(screen_rows.ceil_div(3)), () => {
-    ui.styled_text([Run { text: notice }, Run { text: current.trouble() else "", style: warning }])
-  })
 }
