@@ -4,7 +4,7 @@ import ./app { App }
 import ./blackout
 import ./choosing { Direction }
 import ./erasure { Erasure }
-import ./model { Seen, letter_indexes, letters_of, placeable_count, read_on, seen_in }
+import ./model { Seen, Written, letter_indexes, letters_of, placeable_count, read_on, seen_in }
 import ./page { Page }
 import ./page_view { Viewport }
 import ./picture
@@ -129,42 +129,52 @@ fn Game.move_word(edit self, direction: Direction) {
   word = model.written_words(@page, @poem).first_where(one => one.first == first)
     else panic("the model has the same words")
 
-  // A word is at its places, or else at its pins.
-  current: List<Size?> = if first + word.size <= before.places.size {
-    word.share_of(before.places).map(place => some(place))
-  } else {
-    word.share_of(letters_of(@poem)).map(seen => seen.pin)
-  }
-
-  known = current.filter_map(place => place)
-  if known.is_empty() {
+  present = @present_places(before, word)
+  if present.is_empty() {
     expect @state.app.status() == :notice("That word has no place on the page yet.")
     return
   }
 
   options = word.options(@page, @poem)
   that_way = match direction {
-    :earlier => options.filter(places => places[word.size - 1] < known[known.size - 1]).reversed()
-    :later => options.filter(places => places[0] > known[0])
+    :earlier =>
+      options.filter(places => places[word.size - 1] < present[present.size - 1]).reversed()
+    :later => options.filter(places => places[0] > present[0])
   }
 
   if @work().poem == before.poem {
     expect @state.app.status() == :notice("That word can go no further that way.")
-      and that_way.is_empty()
-
-    // If the mark is in the word, any spelling that has room is in one direction or the other.
-    if first <= before.places.size < first + word.size and not options.is_empty() {
-      var other = copy before
-      other.move_word(if direction is :earlier { :later } else { :earlier })
-    }
-
-    return
+    expect that_way.is_empty()
+    if not options.is_empty() { check_other_way(before, word, direction) }
+  } else {
+    @check_destination(word, options, that_way, present.size == word.size)
   }
+}
 
+// A word is at its places if it has them all, and otherwise at its pins.
+fn Game.present_places(self, work: Erasure, word: Written) -> List<Size> {
+  if word.first + word.size <= work.places.size { return word.share_of(work.places) }
+  word.share_of(letters_of(@poem)).filter_map(seen => seen.pin)
+}
+
+// If the mark is in the word, any spelling that has room is in one direction or the other.
+fn check_other_way(take work: Erasure, word: Written, refused: Direction) {
+  if not word.first <= work.places.size < word.first + word.size { return }
+  expect work.move_word(if refused is :earlier { :later } else { :earlier }) succeeds
+}
+
+// `that_way` has those of the options that are in the move's direction, nearest first.
+fn Game.check_destination(
+  self,
+  word: Written,
+  options: [List<Size>],
+  that_way: [List<Size>],
+  had_every_place: Bool,
+) {
   moved = word.share_of(@work().poem.letters()).filter_map(typed => typed.pin)
   expect moved.size == word.size and options.any(places => places[0] == moved[0])
   if that_way.any(places => word.is_whole_at(places)) { expect word.is_whole_at(moved) }
-  if known.size == word.size {
+  if had_every_place {
     expect that_way.any(places => places[0] == moved[0] and places.last() == moved.last())
     expect (that_way.first_where(places => word.is_whole_at(places)) else moved) == moved
   }
