@@ -24,18 +24,18 @@ test "a broken word counts once, is listed without its hyphen, and Tab finishes 
   expect toy.work.poem.text() == "circulation" and page_of(toy) == "███ circula█\ntion ██ ███ ███"
 }
 
-test "it's preferred to pieces" {
+test "a broken word is preferred to pieces" {
   expect page_of(writing("sun days and Sun-\nday rain", "sunday")) == "███ ████ ███ Sun█\nday ████"
 }
 
-test "its parts aren't whole words, but lend their letters" {
+test "a broken word's parts aren't whole words, but lend their letters" {
   prose = "be-\ncause I will be"
   expect page_of(writing(prose, "be")) == "███\n█████ █ ████ be"
   expect page_of(writing(prose, "cause")) == "███\ncause █ ████ ██"
   expect vocabulary.completions(writing(prose, "ca").work, 99).is_empty()
 }
 
-test "Ctrl-F and Ctrl-B stop at it" {
+test "Ctrl-F and Ctrl-B stop at a broken word" {
   var toy = writing("again and a-\ngain and again", "again")
   toy.act(:move_word(:later))
   expect page_of(toy) == "█████ ███ a█\ngain ███ █████"
@@ -56,7 +56,7 @@ test "a word may be broken twice, whatever the blanks and line ends, and a typed
   expect page_of(writing(prose, "well-known")) == "███  \n  ████\n█████ ███ well-\nknown"
 }
 
-test "any letter may come before the break, and any lowercase one after it" {
+test "any letter may come before a break, and any lowercase one after it" {
   (prose, word) = each(
     ("CAFE\u{301}-\t\u{a0}\n\t\u{3000}s", "CAFE\u{301}s"),
     ("d-\re\u{301}jà", "de\u{301}jà"),
@@ -69,7 +69,7 @@ test "any letter may come before the break, and any lowercase one after it" {
   expect words_left(prose) == (1, word) and writing(prose, word).work.mark() is none
 }
 
-test "nothing else is a break" {
+test "only a hyphen and one line end, between a letter and a lowercase one, break a word" {
   prose = each(
     "a1-\nb",
     "a٣-\nb",
@@ -122,7 +122,7 @@ test "two words on either side of a break don't run together" {
     == "█ █████ ██ to█\nmorrow ██ ████ ██████ ███"
 }
 
-test "a part is a whole word only with my hyphen" {
+test "a broken word's part is a whole word only with my hyphen" {
   prose = "a well-\nknown man is well, I know not"
   expect page_of(writing(prose, "well-known")) == "█ well-\nknown ███ ██ █████ █ ████ ███"
   expect page_of(writing(prose, "well known")) == "█ █████\n█████ ███ ██ well█ █ know n██"
@@ -149,7 +149,7 @@ test "Ctrl-F and Ctrl-B stop at a part, if my hyphen is on the side of its break
   expect page_of(toy) == "█████ █ █████\n█████ well"
 }
 
-test "a part isn't offered after my hyphen" {
+test "a broken word's part isn't offered after my hyphen" {
   work = copy writing("a well-\nknown man", each("well-", "well-kn")).work
   expect vocabulary.remaining(work, 99) == ["man"] and vocabulary.completions(work, 99).is_empty()
 }

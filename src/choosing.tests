@@ -40,11 +40,11 @@ test "a broken word is as good as any other whole word" {
   expect chosen("in-\ncom-\nplete incomplete", "incomplete") == "IN-\nCOM-\nPLETE incomplete"
 }
 
-test "letters that it lends from both sides of its break are still a row apart" {
+test "letters that a broken word lends from both sides of its break are still a row apart" {
   expect chosen("circula-\ntion relation", "lat") == "circula-\ntion reLATion"
 }
 
-test "so is what my hyphen marks off, and a word that begins after it isn't in mid-word" {
+test "a break is as good as a word's edge, on a side where my word has a hyphen" {
   expect chosen("in-\ncom-\nplete incom", "incom-") == "IN-\nCOM-\nplete incom"
   expect chosen("a-\nsee sea", "-se") == "a-\nSEe sea"
   expect chosen("a-\nsee sea", "se") == "a-\nsee SEa"
@@ -54,7 +54,7 @@ test "a whole word that only the toy's wrapping cuts still costs a row" {
   expect chosen("{".".repeat(70)}sea {"x ".repeat(20)}sea", "sea").ends_with("SEA")
 }
 
-test "otherwise the nearest letters are used" {
+test "a word that the page hasn't got whole takes the nearest letters" {
   expect chosen("so we can see a disease", "sea") == "so we can see a diSEAse"
   expect chosen("disease season", "sea") == "disease SEAson"
   expect chosen("so many lost their hearts, most are", "star")

@@ -37,7 +37,7 @@ test "a draft from before broken words were joined opens as it was saved, and so
   expect blackout.text(reopened(work)) == blackout.text(work)
 }
 
-test "its page's broken words are joined, and it's found afresh once it's changed" {
+test "an older draft's broken words are joined, and its poem is found afresh once it's changed" {
   var work = decode(older_draft) else panic("it was refused")
   work.move_caret(:line_start)
   expect vocabulary.remaining(work, 99) == ["because", "I", "will"]
@@ -48,7 +48,7 @@ test "its page's broken words are joined, and it's found afresh once it's change
   expect blackout.text(work) == "███\n█████ █ ████ be"
 }
 
-test "the same poem opens on its whole word if it's saved today" {
+test "a draft of a page with a broken word keeps its places, and opens at them" {
   saved = encode(erasure_of("be-\ncause I will be", "be"))
   expect saved == with_checksum(
     `{"page":"be-\ncause I will be","poem":[{"text":"b"},{"text":"e"}],"places":[12,13]}`
@@ -65,7 +65,7 @@ test "a draft is refused unless its places find all of the poem that can be foun
   expect opened?.places == if places is [0 | 2, 3] { some(places) } else { none }
 }
 
-test "any page and poem come back the same" (prose: Text, written: Text) {
+test "any page and poem come back from a draft the same" (prose: Text, written: Text) {
   work = erasure_of("a{prose}", written)
   again = reopened(work)
   expect again.source.value == work.source.value and again.places == work.places
@@ -81,7 +81,7 @@ test "a page or a poem that would read differently as plain text comes back the 
   expect blackout.text(reopened(work)) == blackout.text(work)
 }
 
-test "every character that a poem can have comes back" {
+test "every character that a poem can have comes back from a draft" {
   set_time_limit(120s)
   var text = ""
   for code in 0..0x20000 {

@@ -72,7 +72,7 @@ test "a word moves from one whole word to the next, and is pinned there" {
   expect blackout.text(work) == "sea ██████ ███"
 }
 
-test "with no whole word that way, it moves to close letters" {
+test "with no whole word that way, a word moves to close letters" {
   var work = erasure_of("sea so we can disease", "sea")
   work.move_word(:later)
   expect blackout.text(work) == "███ ██ ██ ███ ██sea██"
@@ -100,7 +100,7 @@ test "a word that's partly pinned moves whole, though the mark is in it" {
   expect blackout.text(work) == "seas ████ ███" and work.poem.typed[3].pin == 3
 }
 
-test "it can move to a spelling that overlaps its pins" {
+test "a word that's partly pinned can move to a spelling that overlaps its pins" {
   var work = with_pin("cat or not", "ca|t")
   work.apply(:insert("r"))
   expect work.move_word(:earlier) fails :no_other_place

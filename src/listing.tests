@@ -14,7 +14,7 @@ test "poems are listed by number, highest first" {
   expect numbers() == [huge, "1000", "999", "10", "0003", "002"]
 }
 
-test "other files aren't poems" {
+test "only a file named poem-, digits and .txt is listed" {
   name =
     each("poem-001.page.txt", "poem-001.draft", "poem-.txt", "poem--1.txt", "poem-1a.txt", "1.txt")
   Fs.write_file("poems/{name}", "sea")

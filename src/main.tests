@@ -88,12 +88,12 @@ test "the screen ends up the same however slow the terminal" (from: u8, stall: u
   expect screen_after_typing("never mind", slow) == expected and expected.contains("│ never mind ")
 }
 
-test "it says so if there's no terminal" {
+test "the toy says so if there's no terminal" {
   Terminal.attached = false
   expect main() == 1 and Log.lines.any(line => line.contains("can't use the terminal"))
 }
 
-test "it shows the page that it's given" {
+test "the toy shows the page that it's given" {
   run_as_written()
   Env.arguments = ["page.txt"]
   Fs.write_file("page.txt", "It was a dark night.")

@@ -87,7 +87,7 @@ table Odd      | text: Str {
   letter       | "e"
 }
 
-test "and however such characters were typed, in any part of it" (
+test "a poem that nobody edited opens as it was saved, wherever odd characters were typed" (
   turns: [(Odd, Odd, Motion, Motion?); 6],
 ) {
   line_end = each("\n", "\r\n")
@@ -100,7 +100,7 @@ test "and however such characters were typed, in any part of it" (
   }
 }
 
-test "any other edit costs the pins, but not the page" {
+test "an edit to a poem's file costs the pins, but not the page" {
   save_as_first(first_save())
   edited = each("The sea", "the sea,", " the sea", "the\nsea", "the", "")
   Fs.write_file("poems/poem-001.txt", "{edited}\n")

@@ -28,7 +28,7 @@ fn signs_in(frame: Frame) -> List<Int> {
   List.filled_by(count, at => Int(at)).filter(at => text.contains(all[at]))
 }
 
-test "each press moves by eight lines or a screenful, so every line comes into sight" {
+test "PgDn and PgUp move by eight lines or a screenful, so every line comes into sight" {
   // At 80 columns the poem is beside this page, and otherwise below it.
   size = (each(4, 30, 80), each(0..=26))
   var screen = screen_of(signs().join("\n") + "a", size, each(0, 200))
@@ -50,7 +50,7 @@ test "each press moves by eight lines or a screenful, so every line comes into s
   }
 }
 
-test "every column comes into sight too" {
+test "Shift-Left and Shift-Right bring every column into sight" {
   var screen = screen_of(signs().join("") + "a", (each(0..=30), 24), 0)
   if signs_in(screen.render()).is_empty() { return }
 

@@ -348,7 +348,7 @@ test "the rules hold whatever the writer does" (prose: [Piece; 40], turns: [(Pie
   game.take_step(:reopen)
 }
 
-test "they hold for odd letters, and on a page that's wrapped" (
+test "the rules hold for odd letters, and on a page that's wrapped" (
   prose: [(Odd, Piece); 36],
   is_one_paragraph: Bool,
   turns: [(Odd, Step, Sight); 10],
@@ -379,7 +379,7 @@ table Gap    | text: Str {
   empty_line | "-\n\n"
 }
 
-test "they hold on a page of broken words" (
+test "the rules hold on a page of broken words" (
   prose: [(Piece, Gap); 24],
   ending: [(Odd, Gap); 4],
   turns: [(Piece, Gap, Step); 6],
@@ -401,7 +401,7 @@ test "they hold on a page of broken words" (
 }
 
 // Random letters seldom spell a part of a broken word, so here the poem has the page's own parts.
-test "they hold however I join the parts of broken words" (
+test "the rules hold however I join the parts of broken words" (
   prose: [(Piece, Bool); 14],
   turns: [(u8, Gap); 5],
 ) {
@@ -416,7 +416,7 @@ test "they hold however I join the parts of broken words" (
 }
 
 // Random play seldom leaves a pinned word past the mark, or with the mark in it.
-test "they hold for moving a pinned word, whatever is typed before it or into it" (
+test "the rules hold for moving a pinned word, whatever is typed before it or into it" (
   prose: [(Piece, Gap); 24],
   words: [(Piece, Gap, Bool); 4],
   turns: [(u8, Piece, u8, Direction); 5],
@@ -438,7 +438,7 @@ test "they hold for moving a pinned word, whatever is typed before it or into it
   game.take_step(:reopen)
 }
 
-test "they hold for a paste, wherever the caret is" (
+test "the rules hold for a paste, wherever the caret is" (
   prose: [Piece; 40],
   turns: [([Piece; 8], Motion); 3],
 ) {
@@ -450,7 +450,7 @@ test "they hold for a paste, wherever the caret is" (
 }
 
 // Random play seldom gets an accent right beside a pin.
-test "they hold whatever is typed beside a pinned letter" {
+test "the rules hold whatever is typed beside a pinned letter" {
   var game = Game.new("a eи海ﬁ й eИ海fi eи\u{306}海fi a")
   game.type_text("eи海fi")
   game.take_step(each(:toggle_pin, :move_word(:later)))

@@ -127,14 +127,14 @@ test "a pinned word that's in the way can be moved out of it" {
   expect text_in(frame_after(page, moved), marked_letter) == ""
 }
 
-test "it moves even if the mark is still there afterwards" {
+test "a pinned word moves even if the mark is still there afterwards" {
   (page, moved) = ("was it was calm? it was", "was{pin}{home}calm {end}{forward}")
   expect page_after(page, moved) == "███ ██ was █████ ██ ███"
   expect text_in(frame_after(page, moved), marked_letter) == "c"
   expect page_after(page, moved + forward) == "███ ██ ███ calm█ ██ was"
 }
 
-test "it doesn't cross another pin, and a word with no place or pin doesn't move" {
+test "a word that moves crosses no other pin, and one with no place or pin doesn't move" {
   (page, typed) = ("was it calm? it was", "was{pin} it{pin}{home}calm {right}{forward}")
   expect page_after(page, typed) == "was it █████ ██ ███"
   expect status_after(page, typed) == no_further

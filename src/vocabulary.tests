@@ -12,11 +12,11 @@ test "the words after the caret are listed once each, in reading order" {
   expect remaining_count(erasure_of(prose, "")) == 9
 }
 
-test "in the middle of a poem, they go as far as the rest of it can shift" {
+test "in the middle of a poem, the words that remain go as far as the rest of it can shift" {
   expect left_after("the | sea") == "sea the SEASON a sailor's"
 }
 
-test "they stop at a pin" {
+test "the words that remain stop at a pin" {
   var work = erasure_of(prose, "|sea")
   _ = work.toggle_pin()
   expect remaining(work, 99) == ["The"]
