@@ -1,15 +1,12 @@
 #!/usr/bin/env python3
 """Gives the built program a whole book as its page, and checks what it saves and opens."""
-import fcntl
 import os
-import pty
 import random
 import signal
-import struct
-import subprocess
-import termios
 from pathlib import Path
 from xml.etree import ElementTree
+
+from terminal import LIST, PAGE_DOWN, PIN, QUIT, SAVE, Terminal, paste
 
 signal.alarm(240)  # This only ends a hang.
 rng = random.Random(1)
@@ -20,13 +17,6 @@ def words(count):
     return " ".join("".join(rng.choices(letters, k=rng.randint(1, 8))) for _ in range(count))
 
 
-def read(terminal):
-    try:
-        return os.read(terminal, 1 << 16)
-    except OSError:  # This is how Linux says that the program has closed its end.
-        return b""
-
-
 # Every fifth line ends in a broken word, and so does the book.
 page = "".join(words(12) + ("\n" if line % 5 else "-\n") for line in range(15_000))
 page += "the end of circula-\ntion\n"
@@ -35,31 +25,13 @@ Path("book.txt").write_text(page)
 
 
 def run(arguments, first_sight, keys):
-    terminal, programs_end = pty.openpty()
-    fcntl.ioctl(terminal, termios.TIOCSWINSZ, struct.pack("4H", 24, 80, 0, 0))
-    command = [os.environ["PROGRAM"], *arguments]
-    program = subprocess.Popen(
-        command, stdin=programs_end, stdout=programs_end, start_new_session=True
-    )
-    os.close(programs_end)
-
-    shown = b""
-    while first_sight not in shown:
-        output = read(terminal)
-        assert output, shown
-        shown += output
-
-    os.write(terminal, f"{keys}\x11".encode())
-    while read(terminal):
-        pass
-    assert program.wait() == 0
+    terminal = Terminal([os.environ["PROGRAM"], *arguments], is_controlling=False, stderr=None)
+    terminal.type("", until=first_sight)
+    terminal.type(keys + QUIT)
+    assert terminal.wait() == 0
 
 
-def paste(text):
-    return f"\x1b[200~{text}\x1b[201~"
-
-
-run(["book.txt", "--out", "saved"], b"Poem", f"{paste(pasted)}{typed}{paste(' circ')}\t\x10")
+run(["book.txt", "--out", "saved"], "Poem", f"{paste(pasted)}{typed}{paste(' circ')}\t{PIN}")
 
 poem = pasted + typed + " circulation"
 blacked_out = Path("saved/poem-001.page.txt").read_text(encoding="utf-8")
@@ -74,11 +46,11 @@ for text in blacked_out, "".join(picture.itertext()):
 # first by --open, and then from the end of a long list.
 Path("book.txt").unlink()
 Path("saved").rename("moved")
-run(["--open", "moved/poem-001.txt", "--out", "again"], b"Opened", "\x13")
+run(["--open", "moved/poem-001.txt", "--out", "again"], "Opened", SAVE)
 
 for number in range(2, 10_001):
     Path(f"again/poem-{number:03}.txt").write_text("sea\n")
-run(["--out", "again"], b"Poem", "\x12" + "\x1b[6~" * 500 + "\r!")
+run(["--out", "again"], "Poem", LIST + PAGE_DOWN * 500 + "\r!")
 
 for ending in "txt", "draft", "page.txt", "page.svg":
     original = Path(f"moved/poem-001.{ending}").read_bytes()
