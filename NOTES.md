@@ -25,85 +25,86 @@ None.
 13. PgDn and PgUp can bring every line of the page into sight, in any terminal that shows one.
 
 ## Other rules
+### Reading the page and the poem
 - Letters match whatever their case. Accents are ignored on a to z, ſ is an s and ı is an i. The
   page shows its own spelling, and the poem keeps mine.
-- æ, œ and ß are a letter each, so "caesar" doesn't find "Cæsar" whole.
-- Joined consonants such as त्य are a letter each.
+- æ, œ and ß are a letter each, so "caesar" doesn't find "Cæsar" whole. So is each of the joined
+  consonants in त्य.
 - Only letters and digits have to be found, so a comma never stops a poem. My punctuation shows on
-  the page only where the page has the same mark right after that letter.
+  the page only where the page has the same right after that letter.
 - An apostrophe between letters is inside a word. So "we'll" isn't the whole word "well", though it
   can lend its letters. A hyphen ends a word, except in a broken word of the page.
-- A word is broken where one of the page's own lines ends with a letter, not a digit, and one `-`,
-  and the very next begins with a lowercase letter. Blanks around the line end don't matter. No
-  other dash breaks a word, nor does a soft hyphen, and a script with no capitals has no broken
-  words. A form feed is a line end of its own.
-- A broken word is one whole word, listed without its hyphens. It's as good as the same word
-  unbroken. For a word that's pieced together, letters on the two sides of the break are still a row
-  apart, but two of my words on either side of it don't count as running together.
-- Where my word has a `-` straight before or after it, a break counts as a word's edge on that side,
-  for finding it and for moving it. No other dash does that, nor a hyphen on the line above.
-  Otherwise the parts only lend their letters. Only the joined word is ever offered.
+- Tabs become spaces, ligatures such as ﬁ are spelled out, and invisible characters are dropped. One
+  that's attached to a letter, such as a joiner, stays with it but doesn't affect what it matches. A
+  page with no letters is refused.
 - The page keeps its lines, and a narrow terminal scrolls it. But if any line is over 100 columns,
   the page is wrapped at 72, once, as it's loaded. That's on the screen and in the picture: the
   saved text keeps the source's own lines. A wrapped letter counts as in its original position.
-- In the page and the poem, tabs become spaces, ligatures such as ﬁ are spelled out, and invisible
-  characters are dropped. One that's attached to a letter, such as a joiner, stays with it but
-  doesn't affect what it matches. A page with no letters is refused.
+
+### Broken words
+- Only the page's own line ends break a word, and blanks around them don't matter. A form feed is a
+  line end of its own. Nothing is broken after a digit, or by a soft hyphen or any dash but `-`, and
+  a script with no capitals has no broken words.
+- A broken word is as good as the same word unbroken, and only the joined word is offered. For a
+  word that's pieced together, letters on the two sides of the break are still a row apart, but two
+  of my words on either side of it don't count as running together.
+- My hyphen makes a break a word's edge only if it's a `-` that touches my word, and only on that
+  side. That's for moving the word as well as for finding it. Otherwise the parts only lend their
+  letters.
+
+### Finding, pinning and moving
 - A whole word wins however far down the page it is. Otherwise closeness is weighed against using up
   the page, and two of my words are kept from running together if that costs little.
 - If words don't fit before a pin, the mark goes on the first letter that has no room, and not on
-  the pinned word.
-- After saying why a letter can't be placed, the status adds `It's in “WORD”, on line N.` Lines are
-  counted from 1 as I typed them, blank ones included. It wraps, to at most a third of the screen.
-- Past a letter that can't be placed, only pinned words show, and no words are offered.
+  the pinned word. Past the mark, only pinned words show, and no words are offered.
 - A pin holds letters. Ones that I add to a pinned word are free, and Ctrl-P frees the whole word.
   An accent that I add to a pinned letter keeps the pin, unless it makes a different letter.
 - A word moves to the next whole word in that direction if there is one, and otherwise to close
-  letters. It never moves so far that a letter that was placed no longer fits, and never
-  crosses another word's pin.
-- A word with a pinned letter moves wherever the mark is, even if the mark is still there
-  afterwards. It moves whole, from its pins if it isn't all placed. If its other letters don't fit
-  around those, any spelling that takes a pinned letter that way counts. With nowhere to go, the
-  status is `That word can go no further that way.` A word that has no pin, and isn't all placed,
-  can't be moved.
+  letters. It never moves so far that a letter that was placed no longer fits, and never crosses
+  another word's pin. With nowhere to go, the status is `That word can go no further that way.`
+- A word that isn't all placed moves only if it has a pin, and then it moves whole, from its pins.
+  If its other letters don't fit around those, any spelling that takes a pinned letter that way
+  counts.
+
+### The screen
+- After saying why a letter can't be placed, the status adds `It's in “WORD”, on line N.` Lines are
+  counted from 1 as I typed them, blank ones included. It wraps, to at most a third of the screen.
 - The page scrolls to the letter before the caret, or to a word that's just been pinned, freed or
-  moved.
-- PgDn and PgUp move eight lines, or as many as are in sight if that's fewer. Shift-← and Shift-→ do
-  the same by columns.
+  moved. By hand, it scrolls eight lines or columns, or as many as are in sight if that's fewer.
 - The words that remain stop where the rest of the poem would have no room. Each is listed once,
-  but the count includes repeats.
+  but the count includes repeats. Tab writes the rest of one in lowercase, and doesn't finish a
+  pinned word.
+- A key that runs into a bug is undone, and the poem stays as it was.
+
+### Starting, saving and leaving
 - A bad page is reported first, then a poem that can't be opened, then a bad folder, and then a
   missing terminal. The refusal of a folder is one line on standard error, with its name, the reason
   and `--out`. A folder that the toy has made stays, even if nothing is saved in it.
+- A blank poem isn't saved, and nor is one that the last save's four files still hold, byte for
+  byte. A change to the pins alone is a change.
+- A poem that's only partly found is saved whole. Its page shows the part that was found, and I'm
+  told so.
+- The highest number in the folder may be on any of the four kinds of file, but not one of more than
+  nine digits, apart from zeros at its start. A number isn't free if a file has that name with any
+  ending.
+- A save that fails partway leaves the files that it wrote, and the next one takes a new number.
 - Ctrl-C, closing the terminal and SIGTERM save too. If saving on the way out fails, the page and
   then the poem are printed, and the exit code is 1 unless a signal ended the program. After a
   signal, the toy first catches up with the keys that it has read, for up to ten minutes.
-- A key that runs into a bug is undone, and the poem stays as it was.
-- A poem that's only partly found is saved whole. Its page shows the part that was found, and I'm
-  told so.
-- A blank poem isn't saved, and nor is one that the last save's four files still hold. A change to
-  the pins alone is a change.
-- A save takes the first free number above the highest that's in the folder at that moment, on any
-  of the four kinds of file. A number of more than nine digits, apart from zeros at its start,
-  doesn't count as the highest. A number isn't free if a file has that name with any ending.
-- A save that fails partway leaves the files that it wrote, and the next one takes a new number.
-- The draft of `NAME.txt` is `NAME.draft`, beside it. A file with any other ending has no draft.
-- A poem's file is read as a paste is, without the blanks at its end, and the caret goes to its end.
-  It agrees with its draft, and still holds the poem, if it reads as the poem or as the poem's own
-  text would. So other line endings aren't an edit, but another capital or comma is.
-- A poem opens in the usual view, which is blacked out as far as the caret.
-- A poem opens as it was saved, even if the toy would now find it in other places. It's found
-  afresh, and its free words may shift, once I type, delete, pin, free or move anything.
-- A draft that's unreadable, cut short or altered is refused, even if the poem's file was edited.
-- An opened poem is unchanged if its text and pins are as they were, apart from blanks at its end.
-  Quitting, Ctrl-N and opening another then don't save it while its file holds it, even if its
-  draft has gone. The first two say so. Nor does Ctrl-S save it, if my folder has four files of its
-  name that hold it. Once a revision has been saved, it's a poem like any other.
+
+### Opening
+- The draft of `NAME.txt` is `NAME.draft`. A file with any other ending has no draft. A bad draft is
+  refused even if the poem's file was edited.
+- A poem's file is read as a paste is, without the blanks at its end. Other line endings aren't an
+  edit, but another capital, comma or blank line is.
+- A poem opens with the caret at its end, in the usual view, which is blacked out as far as that.
+- Blanks at its end aren't a change to an opened poem. While it's unchanged, its file alone is
+  enough to spare a save as I move on, even if its draft has gone, and quitting and Ctrl-N say so.
+  Once a revision has been saved, it's a poem like any other.
 - The list has each file in my folder that's named `poem-`, digits and `.txt`. One that can't be
   read, or is a link that leads out of the folder, is listed as unreadable. If the folder can't be
   listed, the status says why.
 - In the list, Home and End move too, and Ctrl-Q, Ctrl-C and Ctrl-Z work as usual. The keys that
   write, pin or save do nothing.
 - Enter in the list saves my poem even if the other one is then refused. Unless that save fails, the
-  status is only about the other poem. It has no word of the save, even if my poem was only partly
-  found or was left in its file.
+  status is only about the other poem, even if mine was only partly found or was left in its file.
